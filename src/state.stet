@@ -1,0 +1,25 @@
+// The stored data, and the rules that every change to it has to pass.
+import server/saved_state { Tx }
+import server/store
+import ./friends { Friends }
+
+// Each part keeps its tables private to its own module. They name members by id.
+pub type State { pub friends: Friends = Friends() }
+pub State is store.Tables
+
+pub const database = saved_state.Database<State>.new()
+
+pub State is saved_state.Stored {
+  keeps_members = true
+
+  // This runs after every change, whichever route or job made it. If a rule is broken, nothing is
+  // saved.
+  fn rules(before: State, after: State, edit tx: Tx) {
+    State { friends } = after  // A new part won't compile until it's listed here.
+
+    tx.guard_rule(
+      "a member asks only for themselves",
+      friends.only_asks_as(before.friends, tx.user_id),
+    )
+  }
+}
