@@ -1,11 +1,67 @@
-import server/scenarios
-import ./scenes { sign_up, with_server }
+import tasks
+import server/scenarios { TestClient }
+import ./scenes { befriend, sign_up, with_server }
+
+fn names(client: TestClient, relation: Str) -> Text {
+  client.get("/friends?relation={relation}").json_at("names")
+}
 
 test "a member can ask anyone else to be their friend" with scenarios {
   with_server(() => {
     (ann, _) = (sign_up("ann"), sign_up("bo"))
-    expect ann.put("/friends/bo", "").status() == 204
+    expect ann.put("/friends/bo", "").text_at("relation") == "outgoing"
     expect ann.put("/friends/ann", "").status() == 400
     expect ann.put("/friends/nobody", "").status() == 404
+  })
+}
+
+test "a friendship begins when both have asked, and either can end it" with scenarios {
+  with_server(() => {
+    (ann, bo) = (sign_up("ann"), sign_up("bo"))
+    for _ in 0..2 {
+      expect ann.put("/friends/bo", "").text_at("relation") == "outgoing"
+    }
+
+    expect names(ann, "outgoing") == `["bo"]` and names(bo, "incoming") == `["ann"]`
+    expect names(ann, "friend") == "[]"
+
+    expect bo.put("/friends/Ann", "").text_at("relation") == "friend"
+    expect names(ann, "friend") == `["bo"]` and names(bo, "friend") == `["ann"]`
+    expect names(ann, "outgoing") == "[]" and names(bo, "incoming") == "[]"
+
+    expect ann.delete("/friends/bo").status() == 204
+    expect names(ann, "friend") == "[]" and names(bo, "friend") == "[]"
+    expect bo.put("/friends/ann", "").text_at("relation") == "outgoing"
+  })
+}
+
+test "a request that's withdrawn or declined can't be taken up" with scenarios {
+  with_server(() => {
+    (ann, bo) = (sign_up("ann"), sign_up("bo"))
+    _ = ann.put("/friends/bo", "")
+    _ = if each(true, false) { ann.delete("/friends/bo") } else { bo.delete("/friends/ann") }
+    expect bo.put("/friends/ann", "").text_at("relation") == "outgoing"
+  })
+}
+
+test "two who ask at the same time become friends" with scenarios {
+  with_server(() => {
+    (ann, bo) = (sign_up("ann"), sign_up("bo"))
+    _ = simulate(
+      only: [],
+      () => tasks.all(() => ann.put("/friends/bo", ""), () => bo.put("/friends/ann", "")),
+    )
+    expect names(ann, "friend") == `["bo"]` and names(bo, "outgoing") == "[]"
+  })
+}
+
+test "friends are listed a page at a time" with scenarios {
+  with_server(() => {
+    ann = sign_up("ann")
+    for name in ["bo", "cy", "di"] { befriend(ann, sign_up(name)) }
+    first = ann.get("/friends?limit=2")
+    second = ann.get("/friends?limit=2&from={first.text_at("next")}")
+    expect first.json_at("names") == `["bo","cy"]` and second.json_at("names") == `["di"]`
+    expect second.json_at("next") == "null"
   })
 }

@@ -12,3 +12,8 @@ pub fn log_in(name: Str) -> TestClient {
   as_user(name)
     .with_login(anonymous().post("/login", "name={name}&password={name}+password", :form))
 }
+
+pub fn befriend(one: TestClient, other: TestClient) {
+  expect one.put("/friends/{other.name}", "").status() == 200
+  expect other.put("/friends/{one.name}", "").text_at("relation") == "friend"
+}

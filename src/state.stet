@@ -17,9 +17,7 @@ pub State is saved_state.Stored {
   fn rules(before: State, after: State, edit tx: Tx) {
     State { friends } = after  // A new part won't compile until it's listed here.
 
-    tx.guard_rule(
-      "a member asks only for themselves",
-      friends.only_asks_as(before.friends, tx.user_id),
-    )
+    has_consent = friends.has_consent(before.friends, tx.user_id)
+    tx.guard_rule("a friendship needs both members to ask", has_consent)
   }
 }
