@@ -1,5 +1,6 @@
 // Steps for the tests that run the real server on a simulated network, disk and clock.
-import server/scenarios { TestClient, anonymous, as_user }
+import json
+import server/scenarios { Reply, TestClient, anonymous, as_user }
 import ./main
 
 pub fn with_server(scene: fn()) { scenarios.run(main.main, scene) }
@@ -16,4 +17,12 @@ pub fn log_in(name: Str) -> TestClient {
 pub fn befriend(one: TestClient, other: TestClient) {
   expect one.put("/friends/{other.name}", "").status() == 200
   expect other.put("/friends/{one.name}", "").text_at("relation") == "friend"
+}
+
+pub fn write_to(sender: TestClient, name: Str, text: Str = "hello") -> Reply {
+  sender.post("/conversations/{name}/messages", json.object().put("text", text).finish())
+}
+
+pub fn accept_from(recipient: TestClient, name: Str) -> Reply {
+  recipient.post("/conversations/{name}/accept", "")
 }

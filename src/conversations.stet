@@ -1,0 +1,107 @@
+// Conversations and their messages. Any two members have at most one conversation.
+import error
+import server/saved_state { Tx }
+import server/store { Page }
+import ./friends { Friends }
+import ./pair { Pair }
+
+pub type MessageText = Text
+  where not it.is_blank() and it.char_count() <= 4_000, "must be 1 to 4,000 characters"
+
+pub data Message { author: Text, text: MessageText, sent_at: Moment }
+
+// Until a conversation is open, it has only its starter's first message.
+pub type Stage = requested | open
+
+data Conversation { starter: Text, stage: Stage, message_count: Size, last_at: Moment }
+
+pub type Conversations {
+  rows: store.Table<Pair, Conversation> = store.Table(),
+  // Each conversation numbers its own messages from 1. An id from a counter that the whole server
+  // shares would show what other people are doing.
+  messages: store.Table<(Pair, Int), Message, store.OnDisk> = store.Table(),
+}
+
+pub Conversations is store.Tables
+
+pub fn Conversations.new() -> Conversations { Conversations {} }
+
+pub fn Conversations.has(self, pair: Pair) -> Bool { @rows.has(pair) }
+
+pub fn Conversations.is_open(self, pair: Pair) -> Bool { @rows.get(pair)?.stage == :open }
+
+// Whether the two have a conversation that `member` didn't start.
+pub fn Conversations.was_sent_to(self, member: Str, other: Str) -> Bool {
+  @rows.get(Pair.of(member, other)) is some(conversation) and conversation.starter != member
+}
+
+// Returns a page of the messages between the two, newest first, each with its number.
+pub fn Conversations.messages_between(
+  self,
+  member: Str,
+  other: Str,
+  cursor: Str,
+  limit: Int,
+) -> Page<(Int, Message)> {
+  pair = Pair.of(member, other)
+  if not @has(pair) { fail error.not_found() }
+  @messages.all()
+    .under(pair)
+    .reversed()
+    .page(cursor, limit, ((_, number), message) => (number, message))
+}
+
+// ## Changes
+
+// Starts a conversation with `recipient`. Its first message has to follow in the same change.
+pub fn Conversations.start(edit self, tx: Tx, recipient: Str, stage: Stage) {
+  conversation = Conversation { starter: tx.user_id, stage, message_count: 0, last_at: tx.now }
+  @rows.insert(Pair.of(tx.user_id, recipient), conversation)
+}
+
+pub fn Conversations.open(edit self, pair: Pair) {
+  _ = @rows.update(pair, conversation => { conversation.stage = :open })
+}
+
+// Returns the new message's number.
+pub fn Conversations.add_message(edit self, tx: Tx, recipient: Str, text: MessageText) -> Int {
+  pair = Pair.of(tx.user_id, recipient)
+  conversation = @rows.get(pair) else panic("a conversation is started before it's written in")
+  number = conversation.message_count + 1
+  @rows.put(pair, Conversation { ..conversation, message_count: number, last_at: tx.now })
+  @messages.insert((pair, number), Message { author: tx.user_id, text, sent_at: tx.now })
+  number
+}
+
+// ## Rules
+
+// A message is added by its author, to a conversation of their own, and is never edited.
+pub fn Conversations.has_true_authors(self, before: Conversations, member: Str) -> Bool {
+  @messages.all_changes(before.messages, ((pair, _), old_message, new_message) => {
+    pair.has(member) and old_message is none and new_message?.author == member
+  })
+}
+
+// Only the first message can be sent before a conversation is open. It's opened by its recipient,
+// or by either of two friends.
+pub fn Conversations.waits_for_acceptance(
+  self,
+  before: Conversations,
+  friends: Friends,
+  member: Str,
+) -> Bool {
+  only_first = @messages.all_changes(before.messages, ((pair, number), _, message) => {
+    message is none or number == 1 or @is_open(pair)
+  })
+
+  opened_rightly = @rows.all_changes(before.rows, (pair, old_row, new_row) => {
+    is_opened = new_row?.stage == :open and old_row?.stage != :open
+    is_recipient = pair.has(member) and old_row is some(row) and row.starter != member
+    not is_opened
+      or is_recipient
+      or friends.are_friends(pair.low, pair.high)
+      or friends.are_friends(pair.high, pair.low)
+  })
+
+  only_first and opened_rightly
+}

@@ -1,0 +1,58 @@
+// The routes for a member's own conversations. `:name` is the other member's.
+import json { Json }
+import server/http { Request, Response, SignedIn }
+import server/rate
+import server/verbs { Verbs }
+import ./accounts { id_of }
+import ./conversations { MessageText }
+import ./messaging
+import ./paging { PageSize }
+import ./state { database }
+
+pub fn add_routes(edit router: http.Router<Text>) {
+  router.read("GET /conversations/:name/messages", list_messages)
+  router.write("POST /conversations/:name/messages", send)
+  router.write("POST /conversations/:name/accept", accept)
+}
+
+data Wanted is http.Query { from: Text = "", limit: PageSize = paging.usual_size }
+data MessageView { number: Int, is_mine: Bool, text: Text, sent_at: Moment }
+data Messages { messages: List<MessageView>, next: Text? }
+Messages is Json { writes_null = true }
+
+fn list_messages(caller: SignedIn<Text>, request: Request, name: Str, wanted: Wanted) -> Messages {
+  other = id_of(database.members(), name)
+  page = database.read(request, state => {
+    state.conversations.messages_between(caller.id, other, wanted.from, wanted.limit)
+  })
+
+  messages = page.items.map(((number, message)) => MessageView {
+    number,
+    is_mine: message.author == caller.id,
+    text: message.text,
+    sent_at: message.sent_at,
+  })
+
+  Messages { messages, next: page.next }
+}
+
+// This only limits how fast one account can fill the disk. It's trust that holds back spam.
+const sending = rate.Rate { name: "messages", n: 600, per: 1h, burst: 600 }
+
+data NewMessage is Json { text: MessageText }
+data Sent is Json { number: Int, sent_at: Moment }
+
+fn send(caller: SignedIn<Text>, request: Request, name: Str, new: NewMessage) -> Response {
+  rate.enforce(sending, caller.id)
+  database.write(request, caller, (state, tx) => {
+    number = messaging.send(edit state, tx, id_of(tx.members, name), new.text)
+    http.json_of(201, Sent { number, sent_at: tx.now })
+  })
+}
+
+fn accept(caller: SignedIn<Text>, request: Request, name: Str) -> Response {
+  database.write(request, caller, (state, tx) => {
+    messaging.accept(edit state, tx, id_of(tx.members, name))
+    http.empty(204)
+  })
+}
