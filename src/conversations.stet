@@ -15,8 +15,29 @@ pub type Stage = requested | open
 
 data Conversation { starter: Text, stage: Stage, message_count: Size, last_at: Moment }
 
+// Where a member finds a conversation. `sent` has their own first messages that wait for an answer.
+pub type Folder = inbox | requests | sent
+
+fn Conversation.folder_for(self, member: Str) -> Folder { folder_of(@stage, @starter == member) }
+
+table folder_of(stage: Stage, is_starter: Bool) -> Folder {
+  :open      | _     => :inbox
+  _          | true  => :sent
+  :requested | false => :requests
+}
+
+// By member, folder and the time of the last message.
+data ConversationIndexes { folder: store.Index<(Text, Text, Moment)> }
+
+ConversationIndexes is store.Indexes<Pair, Conversation> {
+  fn add_keys(edit self, pair: Pair, conversation: Conversation) {
+    @folder.add((pair.low, conversation.folder_for(pair.low).name, conversation.last_at))
+    @folder.add((pair.high, conversation.folder_for(pair.high).name, conversation.last_at))
+  }
+}
+
 pub type Conversations {
-  rows: store.Table<Pair, Conversation> = store.Table(),
+  rows: store.Table<Pair, Conversation, store.InMemory, ConversationIndexes> = store.Table(),
   // Each conversation numbers its own messages from 1. An id from a counter that the whole server
   // shares would show what other people are doing.
   messages: store.Table<(Pair, Int), Message, store.OnDisk> = store.Table(),
@@ -33,6 +54,25 @@ pub fn Conversations.is_open(self, pair: Pair) -> Bool { @rows.get(pair)?.stage 
 // Whether the two have a conversation that `member` didn't start.
 pub fn Conversations.was_sent_to(self, member: Str, other: Str) -> Bool {
   @rows.get(Pair.of(member, other)) is some(conversation) and conversation.starter != member
+}
+
+// What a member is told about one of their conversations. `other` is the other member's id.
+pub data Summary { other: Text, is_open: Bool, message_count: Size, last_at: Moment }
+
+fn Conversation.summary(self, other: Str) -> Summary {
+  Summary { other, is_open: @stage is :open, message_count: @message_count, last_at: @last_at }
+}
+
+// Returns a page of one of `member`'s folders, with the latest message first.
+pub fn Conversations.in_folder(
+  self,
+  member: Str,
+  folder: Folder,
+  cursor: Str,
+  limit: Int,
+) -> Page<Summary> {
+  rows = @rows.all_by(it => it.folder).under((member, folder.name)).reversed()
+  rows.page(cursor, limit, (pair, conversation) => conversation.summary(pair.other(member)))
 }
 
 // Returns a page of the messages between the two, newest first, each with its number.

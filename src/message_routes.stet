@@ -3,16 +3,43 @@ import json { Json }
 import server/http { Request, Response, SignedIn }
 import server/rate
 import server/verbs { Verbs }
-import ./accounts { id_of }
-import ./conversations { MessageText }
+import ./accounts { id_of, name_of }
+import ./conversations { Folder, MessageText }
 import ./messaging
 import ./paging { PageSize }
 import ./state { database }
 
 pub fn add_routes(edit router: http.Router<Text>) {
+  router.read("GET /conversations", list_folder)
   router.read("GET /conversations/:name/messages", list_messages)
   router.write("POST /conversations/:name/messages", send)
   router.write("POST /conversations/:name/accept", accept)
+}
+
+data WantedFolder is http.Query {
+  folder: Folder = :inbox,
+  from: Text = "",
+  limit: PageSize = paging.usual_size,
+}
+
+data ConversationView { name: Text, is_open: Bool, message_count: Int, last_at: Moment }
+data FolderView { conversations: List<ConversationView>, next: Text? }
+FolderView is Json { writes_null = true }
+
+fn list_folder(caller: SignedIn<Text>, request: Request, wanted: WantedFolder) -> FolderView {
+  page = database.read(request, state => {
+    state.conversations.in_folder(caller.id, wanted.folder, wanted.from, wanted.limit)
+  })
+
+  everyone = database.members()
+  views = page.items.filter_map(summary => ConversationView {
+    name: try name_of(everyone, summary.other),
+    is_open: summary.is_open,
+    message_count: summary.message_count,
+    last_at: summary.last_at,
+  })
+
+  FolderView { conversations: views, next: page.next }
 }
 
 data Wanted is http.Query { from: Text = "", limit: PageSize = paging.usual_size }

@@ -1,5 +1,5 @@
-import server/scenarios
-import ./scenes { accept_from, befriend, sign_up, with_server, write_to }
+import server/scenarios { wait }
+import ./scenes { accept_from, befriend, folder, sign_up, with_server, write_to }
 
 test "friends write freely, and read their messages newest first" with scenarios {
   with_server(() => {
@@ -65,5 +65,42 @@ test "one account can send 600 messages at once" with scenarios {
     // A few more have been earned while those were sent.
     expect any _ in 0..10 { write_to(ann, "bo").status() == 429 }
     expect write_to(bo, "ann").status() == 201
+  })
+}
+
+test "a stranger's message is a request until it's accepted" with scenarios {
+  with_server(() => {
+    (ann, bo) = (sign_up("ann"), sign_up("bo"))
+    _ = write_to(ann, "bo")
+    expect folder(ann, "sent") == ["bo"]
+      and folder(ann, "inbox") == []
+      and folder(ann, "requests") == []
+    expect folder(bo, "requests") == ["ann"]
+      and folder(bo, "inbox") == []
+      and folder(bo, "sent") == []
+    expect ann.get("/conversations?folder=sent").json_at("conversations.0.is_open") == "false"
+
+    _ = accept_from(bo, "ann")
+    expect folder(ann, "inbox") == ["bo"] and folder(ann, "sent") == []
+    expect folder(bo, "inbox") == ["ann"] and folder(bo, "requests") == []
+    expect ann.get("/conversations").json_at("conversations.0.is_open") == "true"
+  })
+}
+
+test "a folder has the latest message first, a page at a time" with scenarios {
+  with_server(() => {
+    ann = sign_up("ann")
+    friends = ["bo", "cy", "di"].map(name => sign_up(name))
+    for friend in friends { befriend(ann, friend) }
+    for at in [0, 1, 2, 0] {
+      wait(1s)
+      _ = write_to(friends[at], "ann")
+    }
+
+    expect folder(ann, "inbox") == ["bo", "di", "cy"]
+    first = ann.get("/conversations?limit=2")
+    expect first.int_at("conversations.0.message_count") == 2
+    rest = ann.get("/conversations?from={first.text_at("next")}")
+    expect rest.int_at("conversations.size") == 1 and rest.text_at("conversations.0.name") == "cy"
   })
 }

@@ -26,3 +26,9 @@ pub fn write_to(sender: TestClient, name: Str, text: Str = "hello") -> Reply {
 pub fn accept_from(recipient: TestClient, name: Str) -> Reply {
   recipient.post("/conversations/{name}/accept", "")
 }
+
+// Returns whom the conversations in one of the client's folders are with.
+pub fn folder(client: TestClient, name: Str) -> List<Text> {
+  reply = client.get("/conversations?folder={name}")
+  List.filled_by(reply.int_at("conversations.size"), at => reply.text_at("conversations.{at}.name"))
+}
