@@ -10,8 +10,9 @@ pub type MessageText = Text
 
 pub data Message { author: Text, text: MessageText, sent_at: Moment }
 
-// Until a conversation is open, it has only its starter's first message.
-pub type Stage = requested | open
+// Until a conversation is open, it has only its starter's first message. That's `admitted`
+// while it holds units of trust, and otherwise `requested`.
+pub type Stage = requested | admitted | open
 
 data Conversation { starter: Text, stage: Stage, message_count: Size, last_at: Moment }
 
@@ -23,6 +24,7 @@ fn Conversation.folder_for(self, member: Str) -> Folder { folder_of(@stage, @sta
 table folder_of(stage: Stage, is_starter: Bool) -> Folder {
   :open      | _     => :inbox
   _          | true  => :sent
+  :admitted  | false => :inbox
   :requested | false => :requests
 }
 
@@ -50,6 +52,8 @@ pub fn Conversations.new() -> Conversations { Conversations {} }
 pub fn Conversations.has(self, pair: Pair) -> Bool { @rows.has(pair) }
 
 pub fn Conversations.is_open(self, pair: Pair) -> Bool { @rows.get(pair)?.stage == :open }
+
+pub fn Conversations.is_admitted(self, pair: Pair) -> Bool { @rows.get(pair)?.stage == :admitted }
 
 // Whether the two have a conversation that `member` didn't start.
 pub fn Conversations.was_sent_to(self, member: Str, other: Str) -> Bool {
@@ -114,6 +118,11 @@ pub fn Conversations.add_message(edit self, tx: Tx, recipient: Str, text: Messag
 }
 
 // ## Rules
+
+// Whether `rule` is true of each pair whose conversation has changed.
+pub fn Conversations.all_changed(self, before: Conversations, rule: fn(Pair) -> Bool) -> Bool {
+  @rows.all_changes(before.rows, (pair, _, _) => rule(pair))
+}
 
 // A message is added by its author, to a conversation of their own, and is never edited.
 pub fn Conversations.has_true_authors(self, before: Conversations, member: Str) -> Bool {

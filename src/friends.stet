@@ -27,6 +27,10 @@ pub fn Friends.new() -> Friends { Friends {} }
 
 pub fn Friends.are_friends(self, one: Str, other: Str) -> Bool { @links.has((one, other)) }
 
+pub fn Friends.of(self, member: Str) -> List<Text> {
+  @links.all().under(member).keys().map(((_, friend)) => friend)
+}
+
 // How someone else stands to a member. An incoming request is one that the member has received.
 pub type Relation = friend | incoming | outgoing
 

@@ -1,11 +1,12 @@
 // The routes for a member's own conversations. `:name` is the other member's.
+import error
 import json { Json }
 import server/http { Request, Response, SignedIn }
 import server/rate
 import server/verbs { Verbs }
 import ./accounts { id_of, name_of }
 import ./conversations { Folder, MessageText }
-import ./messaging
+import ./messaging { StalePlan }
 import ./paging { PageSize }
 import ./state { database }
 
@@ -69,13 +70,30 @@ const sending = rate.Rate { name: "messages", n: 600, per: 1h, burst: 600 }
 data NewMessage is Json { text: MessageText }
 data Sent is Json { number: Int, sent_at: Moment }
 
+// The reply is the same whichever folder the message goes to.
 fn send(caller: SignedIn<Text>, request: Request, name: Str, new: NewMessage) -> Response {
   rate.enforce(sending, caller.id)
-  database.write(request, caller, (state, tx) => {
-    number = messaging.send(edit state, tx, id_of(tx.members, name), new.text)
-    http.json_of(201, Sent { number, sent_at: tx.now })
-  })
+  recipient = id_of(database.members(), name)
+
+  // A plan only goes stale when someone else's change has been saved.
+  loop {
+    plan = database.read(request, state => messaging.plan_for(state, caller.id, recipient))
+    return database.write(request, caller, (state, tx) => {
+      _ = error.found(tx.members.get(recipient))
+      number = messaging.send(edit state, tx, recipient, new.text, plan) catch StalePlan {} {
+        tx.rollback()  // This lets the request write again.
+        fail error.conflict(code: stale_plan)
+      }
+
+      http.json_of(201, Sent { number, sent_at: tx.now })
+    }) catch e {
+      if e.client_code() == stale_plan { continue }
+      fail e
+    }
+  }
 }
+
+const stale_plan = "stale_plan"
 
 fn accept(caller: SignedIn<Text>, request: Request, name: Str) -> Response {
   database.write(request, caller, (state, tx) => {

@@ -1,12 +1,31 @@
 // What happens when a member sends or accepts a message. `tx.user_id` is that member.
 import error
 import server/saved_state { Tx }
-import ./conversations { MessageText }
+import ./conversations { MessageText, Stage }
 import ./pair { Pair }
 import ./state { State }
+import ./trust { TrustPath }
+
+// What a search found for a message. A search may cover much of the network, so it's made before
+// the change that sends the message, where other writers would have to wait for it.
+pub type Plan = needs_no_trust | free(TrustPath) | no_path
+
+pub fn plan_for(state: State, sender: Str, recipient: Str) -> Plan {
+  if sender == recipient
+      or state.friends.are_friends(sender, recipient)
+      or state.conversations.has(Pair.of(sender, recipient)) {
+    return :needs_no_trust
+  }
+
+  path = state.trust.free_path(state.friends, sender, recipient) else return :no_path
+  :free(path)
+}
+
+// The state has changed since the plan was made, as when another message took the last unit.
+pub data StalePlan {}
 
 // Returns the message's number in its conversation.
-pub fn send(edit state: State, tx: Tx, recipient: Str, text: MessageText) -> Int {
+pub fn send(edit state: State, tx: Tx, recipient: Str, text: MessageText, plan: Plan) -> Int {
   sender = tx.user_id
   if recipient == sender {
     fail error.bad_request("you can't write to yourself", code: "yourself")
@@ -16,7 +35,8 @@ pub fn send(edit state: State, tx: Tx, recipient: Str, text: MessageText) -> Int
   are_friends = state.friends.are_friends(sender, recipient)
 
   if not state.conversations.has(pair) {
-    state.conversations.start(tx, recipient, if are_friends { :open } else { :requested })
+    stage = if are_friends { :open } else { admit(edit state, tx, recipient, plan) }
+    state.conversations.start(tx, recipient, stage)
   } else if state.conversations.was_sent_to(sender, recipient) {
     accept(edit state, tx, recipient)
   } else if are_friends {
@@ -28,13 +48,26 @@ pub fn send(edit state: State, tx: Tx, recipient: Str, text: MessageText) -> Int
   state.conversations.add_message(tx, recipient, text)
 }
 
-// Accepts `other`'s first message. It's harmless on a conversation that's already open.
+// Decides where a stranger's first message goes, and reserves its units.
+fn admit(edit state: State, tx: Tx, recipient: Str, plan: Plan) -> Stage {
+  match plan {
+    :needs_no_trust => fail StalePlan {}
+    :no_path => :requested
+    :free(path) => {
+      if not state.trust.reserve(state.friends, tx.user_id, recipient, path) { fail StalePlan {} }
+      :admitted
+    }
+  }
+}
+
+// Accepts `other`'s first message and frees its units. It's harmless to do that twice.
 pub fn accept(edit state: State, tx: Tx, other: Str) {
   pair = Pair.of(tx.user_id, other)
   if not state.conversations.has(pair) { fail error.not_found() }
 
   if state.conversations.was_sent_to(tx.user_id, other) {
     state.conversations.open(pair)
+    state.trust.release(other, tx.user_id)
   } else if not state.conversations.is_open(pair) {
     fail not_accepted()
   }

@@ -32,3 +32,18 @@ pub fn folder(client: TestClient, name: Str) -> List<Text> {
   reply = client.get("/conversations?folder={name}")
   List.filled_by(reply.int_at("conversations.size"), at => reply.text_at("conversations.{at}.name"))
 }
+
+// Signs up members who are all friends of `hub`.
+pub fn friends_of(hub: TestClient, names: [Str]) -> List<TestClient> {
+  members = names.map(name => sign_up(name))
+  for member in members { befriend(hub, member) }
+  members
+}
+
+// Sends a first message, and returns whether it reached the inbox.
+pub fn gets_through(sender: TestClient, recipient: TestClient) -> Bool {
+  expect write_to(sender, recipient.name).status() == 201
+  is_in_inbox = folder(recipient, "inbox").has(sender.name)
+  expect folder(recipient, "requests").has(sender.name) != is_in_inbox
+  is_in_inbox
+}

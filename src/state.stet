@@ -3,11 +3,14 @@ import server/saved_state { Tx }
 import server/store
 import ./conversations { Conversations }
 import ./friends { Friends }
+import ./pair { Pair }
+import ./trust { Trust }
 
 // Each part keeps its tables private to its own module. They name members by id.
 pub type State {
   pub friends: Friends = Friends(),
   pub conversations: Conversations = Conversations(),
+  pub trust: Trust = Trust(),
 }
 
 pub State is store.Tables
@@ -20,7 +23,8 @@ pub State is saved_state.Stored {
   // This runs after every change, whichever route or job made it. If a rule is broken, nothing is
   // saved.
   fn rules(before: State, after: State, edit tx: Tx) {
-    State { friends, conversations } = after  // A new part won't compile until it's listed here.
+    // A new part won't compile until it's listed here.
+    State { friends, conversations, trust } = after
 
     has_consent = friends.has_consent(before.friends, tx.user_id)
     tx.guard_rule("a friendship needs both members to ask", has_consent)
@@ -30,5 +34,22 @@ pub State is saved_state.Stored {
 
     one_message = conversations.waits_for_acceptance(before.conversations, friends, tx.user_id)
     tx.guard_rule("a stranger gets one message until it's accepted", one_message)
+
+    within_capacity = trust.is_within_capacity(before.trust)
+    tx.guard_rule("no friendship carries more than its capacity", within_capacity)
+
+    along_friendships = trust.follows_friendships(before.trust, friends, tx.user_id)
+    tx.guard_rule("units are reserved along a path from the sender", along_friendships)
+
+    freed_rightly = trust.is_freed_rightly(before.trust, tx.user_id)
+    tx.guard_rule("only the recipient frees units", freed_rightly)
+
+    is_backed = conversations.all_changed(before.conversations, pair => after.is_backed(pair))
+      and trust.all_changed(before.trust, pair => after.is_backed(pair))
+    tx.guard_rule("a stranger's message is in an inbox only while it holds units", is_backed)
   }
+}
+
+fn State.is_backed(self, pair: Pair) -> Bool {
+  not @conversations.is_admitted(pair) or @trust.is_reserved_for(pair)
 }

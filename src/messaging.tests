@@ -1,0 +1,99 @@
+import tasks
+import server/scenarios { TestClient }
+import ./scenes {
+  accept_from, befriend, folder, friends_of, gets_through, sign_up, with_server, write_to,
+}
+
+data Town { hub: TestClient, mal: TestClient, neighbors: List<TestClient> }
+
+// Mal's only friend is Hub, and Mal has used up that friendship on the first three neighbors.
+fn used_up_town() -> Town {
+  (hub, mal) = (sign_up("hub"), sign_up("mal"))
+  befriend(hub, mal)
+  neighbors = friends_of(hub, ["n0", "n1", "n2", "n3", "n4", "n5"])
+  for neighbor in neighbors[..3] { expect gets_through(mal, neighbor) }
+  Town { hub, mal, neighbors }
+}
+
+test "a friendship carries three first messages, in both directions together" with scenarios {
+  with_server(() => {
+    Town { hub, mal, neighbors } = used_up_town()
+    expect not gets_through(mal, neighbors[3])
+    expect not gets_through(neighbors[4], mal)
+
+    // Other friendships still have room, and friends need none.
+    expect gets_through(neighbors[0], neighbors[5])
+    expect gets_through(mal, hub)
+  })
+}
+
+test "accepting or answering frees one unit, and a request stays where it is" with scenarios {
+  with_server(() => {
+    Town { mal, neighbors, .. } = used_up_town()
+    expect not gets_through(mal, neighbors[3])
+    answers = each(true, false)
+    for _ in 0..2 {
+      _ = if answers { write_to(neighbors[0], "mal") } else { accept_from(neighbors[0], "mal") }
+    }
+
+    expect folder(neighbors[3], "requests") == ["mal"]
+    expect gets_through(mal, neighbors[4])
+    expect not gets_through(mal, neighbors[5])
+  })
+}
+
+test "a message goes round a full friendship by a longer path" with scenarios {
+  with_server(() => {
+    Town { hub, mal, neighbors } = used_up_town()
+    var last = mal
+    for name in ["a", "b", "c", "d"] { last = friends_of(last, [name])[0] }
+    befriend(last, hub)
+    expect gets_through(mal, neighbors[3])
+  })
+}
+
+test "ending a friendship and making it again frees nothing" with scenarios {
+  with_server(() => {
+    Town { hub, mal, neighbors } = used_up_town()
+    _ = mal.delete("/friends/hub")
+    befriend(mal, hub)
+    expect not gets_through(mal, neighbors[3])
+  })
+}
+
+test "no trust flows along a request, or a friendship that has ended" with scenarios {
+  with_server(() => {
+    hub = sign_up("hub")
+    [ann, bo] = friends_of(hub, ["ann", "bo"]) else panic("there are two")
+    cy = sign_up("cy")
+    _ = cy.put("/friends/hub", "")
+    _ = hub.delete("/friends/bo")
+    expect not gets_through(cy, ann) and not gets_through(bo, ann)
+  })
+}
+
+test "a crowd that writes all at once gets just what its friendships carry" with scenarios {
+  set_time_limit(120s)
+  with_server(() => {
+    (ann, mal) = (sign_up("ann"), sign_up("mal"))
+    [near, far] = friends_of(ann, ["near", "far"]) else panic("there are two")
+    befriend(mal, near)
+    befriend(mal, far)
+    fakes = friends_of(mal, ["f0", "f1", "f2", "f3", "f4", "f5", "f6", "f7"])
+
+    // They all plan the same path, so those who come late have to find the other one.
+    statuses =
+      simulate(only: [], () => tasks.map_index(8, at => write_to(fakes[at], "ann").status()))
+    expect statuses.all(status => status == 201)
+    expect folder(ann, "inbox").size == 6 and folder(ann, "requests").size == 2
+  })
+}
+
+test "two strangers who write to each other at once have one open conversation" with scenarios {
+  with_server(() => {
+    [ann, bo] = friends_of(sign_up("hub"), ["ann", "bo"]) else panic("there are two")
+    _ = simulate(only: [], () => tasks.all(() => write_to(ann, "bo"), () => write_to(bo, "ann")))
+    expect ann.get("/conversations").json_at("conversations.0.is_open") == "true"
+    expect bo.get("/conversations/ann/messages").int_at("messages.size") == 2
+  })
+}

@@ -1,0 +1,46 @@
+// These break the rules that span the State's parts on purpose, since the routes never do.
+
+const now = Moment.epoch()
+
+fn by(member: Str) -> Tx { saved_state.fake_tx(member, now) }
+
+// Whether the rules let `member` make this edit.
+fn is_allowed(before: State, member: Str, make_edit: fn(edit State, Tx)) -> Bool {
+  var tx = by(member), after = copy before
+  make_edit(edit after, tx)
+  saved_state.run_rules(before, after, edit tx)
+  tx.broken_rule is none
+}
+
+// Mal and Ann are both friends of Hub.
+fn strangers() -> State {
+  var state = State {}
+  for name in ["mal", "ann"] {
+    _ = state.friends.ask(by(name), "hub")
+    _ = state.friends.ask(by("hub"), name)
+  }
+
+  state
+}
+
+// Mal's first message is in Ann's inbox.
+fn admitted() -> State {
+  var state = strangers()
+  expect state.trust.reserve(state.friends, "mal", "ann", ["mal", "hub", "ann"])
+  state.conversations.start(by("mal"), "ann", :admitted)
+  state
+}
+
+test "a message can't be put or left in an inbox without its units" {
+  expect is_allowed(
+    strangers(),
+    "mal",
+    (state, tx) => state.conversations.start(tx, "ann", :requested),
+  )
+  expect not is_allowed(
+    strangers(),
+    "mal",
+    (state, tx) => state.conversations.start(tx, "ann", :admitted),
+  )
+  expect not is_allowed(admitted(), "ann", (state, _) => state.trust.release("mal", "ann"))
+}

@@ -1,0 +1,119 @@
+// The units of trust that are reserved on each friendship.
+//
+// They're kept by the pair of members, apart from the friendship itself, so ending a friendship and
+// making it again frees nothing.
+import server/store
+import ./friends { Friends }
+import ./pair { Pair }
+import ./paths
+
+// The units that one friendship has, for both directions together.
+pub const capacity = 3
+
+// The ids of the members that a first message passes, from its sender to its recipient.
+pub type TrustPath = List<Text> where it.size >= 2
+
+// One unit on each friendship of a path.
+pub data Reservation { path: TrustPath }
+
+fn Reservation.sender(self) -> Str { @path[0] }
+fn Reservation.recipient(self) -> Str { @path[@path.size - 1] }
+
+// Returns the friendships that a path crosses.
+pub fn hops(path: TrustPath) -> List<Pair> {
+  List.filled_by(path.size - 1, at => Pair.of(path[at], path[at + 1]))
+}
+
+data ReservationIndexes { friendship: store.Index<Pair> }
+
+ReservationIndexes is store.Indexes<Pair, Reservation> {
+  fn add_keys(edit self, _ends: Pair, reservation: Reservation) {
+    for hop in hops(reservation.path) { @friendship.add(hop) }
+  }
+}
+
+pub type Trust {
+  // By the two ends of the path, which is the key of their conversation too.
+  reservations: store.Table<Pair, Reservation, store.InMemory, ReservationIndexes> = store.Table(),
+}
+
+pub Trust is store.Tables
+
+pub fn Trust.new() -> Trust { Trust {} }
+
+pub fn Trust.is_reserved_for(self, ends: Pair) -> Bool { @reservations.has(ends) }
+
+// Returns how many reservations a friendship carries.
+pub fn Trust.load(self, friendship: Pair) -> Int {
+  @reservations.count_by(it => it.friendship, friendship)
+}
+
+pub fn Trust.has_room(self, friendship: Pair) -> Bool { @load(friendship) < capacity }
+
+// Returns a shortest path on which every friendship has a unit to spare.
+pub fn Trust.free_path(self, friends: Friends, sender: Str, recipient: Str) -> TrustPath? {
+  paths.shortest(
+    sender,
+    recipient,
+    member => friends.of(member),
+    (one, other) => @has_room(Pair.of(one, other)),
+  )
+}
+
+// Reserves a unit on each friendship of the path. Returns false, and reserves none, unless it's a
+// path of friendships from `sender` to `recipient` that all have room.
+pub fn Trust.reserve(
+  edit self,
+  friends: Friends,
+  sender: Str,
+  recipient: Str,
+  path: TrustPath,
+) -> Bool {
+  reservation = Reservation { path }
+  if reservation.sender() != sender or reservation.recipient() != recipient { return false }
+  if not hops(path).all(hop => friends.are_friends(hop.low, hop.high) and @has_room(hop)) {
+    return false
+  }
+
+  @reservations.insert(Pair.of(sender, recipient), reservation)
+  true
+}
+
+// Frees the units of a message from `sender` to `recipient`, if it holds any.
+pub fn Trust.release(edit self, sender: Str, recipient: Str) {
+  ends = Pair.of(sender, recipient)
+  if @reservations.get(ends) is some(reservation) and reservation.recipient() == recipient {
+    @reservations.remove(ends)
+  }
+}
+
+// ## Rules
+
+pub fn Trust.is_within_capacity(self, before: Trust) -> Bool {
+  @reservations.all_changes(before.reservations, (_, _, new_row) => {
+    reservation = new_row else return true
+    hops(reservation.path).all(hop => @load(hop) <= capacity)
+  })
+}
+
+// A reservation is made by its sender, along friendships that lead to its recipient, and is never
+// edited.
+pub fn Trust.follows_friendships(self, before: Trust, friends: Friends, member: Str) -> Bool {
+  @reservations.all_changes(before.reservations, (ends, old_row, new_row) => {
+    reservation = new_row else return true
+    old_row is none
+      and reservation.sender() == member
+      and ends == Pair.of(member, reservation.recipient())
+      and hops(reservation.path).all(hop => friends.are_friends(hop.low, hop.high))
+  })
+}
+
+// Only its recipient frees a reservation.
+pub fn Trust.is_freed_rightly(self, before: Trust, member: Str) -> Bool {
+  @reservations.all_old_rows(before.reservations, reservation => reservation.recipient() == member)
+}
+
+// Whether `rule` is true of the ends of each reservation that has been made or freed.
+pub fn Trust.all_changed(self, before: Trust, rule: fn(Pair) -> Bool) -> Bool {
+  @reservations.all_changes(before.reservations, (ends, _, _) => rule(ends))
+}

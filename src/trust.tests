@@ -1,0 +1,47 @@
+// These break each rule on purpose, since the routes never do.
+import server/saved_state { Tx }
+
+const now = Moment.epoch()
+
+fn by(member: Str) -> Tx { saved_state.fake_tx(member, now) }
+
+// Everyone's only friend is Hub.
+fn star() -> Friends {
+  var friends = Friends()
+  for name in ["mal", "a", "b", "c", "d"] {
+    _ = friends.ask(by(name), "hub")
+    _ = friends.ask(by("hub"), name)
+  }
+
+  friends
+}
+
+// Saves a reservation with none of `reserve`'s checks.
+fn Trust.force(edit self, path: TrustPath) {
+  @reservations.put(Pair.of(path[0], path[path.size - 1]), Reservation { path })
+}
+
+test "the rule refuses a fourth reservation on a friendship" {
+  var trust = Trust()
+  for name in ["a", "b", "c", "d"] {
+    before = copy trust
+    trust.force(["mal", "hub", name])
+    expect trust.is_within_capacity(before) == (name != "d")
+  }
+}
+
+test "the rule refuses a path that isn't the sender's, or that skips a friendship" {
+  (member, via) = each(("mal", "hub"), ("a", "hub"), ("mal", "b"))
+  var trust = Trust()
+  trust.force(["mal", via, "a"])
+  expect trust.follows_friendships(Trust(), star(), member) == (member == "mal" and via == "hub")
+}
+
+test "the rule lets only its recipient free a reservation" {
+  var before = Trust()
+  before.force(["mal", "hub", "a"])
+  var after = copy before
+  after.release("mal", "a")
+  member = each("mal", "hub", "a", "")
+  expect after.is_freed_rightly(before, member) == (member == "a")
+}
