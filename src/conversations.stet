@@ -107,6 +107,13 @@ pub fn Conversations.open(edit self, pair: Pair) {
   _ = @rows.update(pair, conversation => { conversation.stage = :open })
 }
 
+// Moves an unanswered first message from its recipient's inbox to their requests.
+pub fn Conversations.demote(edit self, pair: Pair) {
+  _ = @rows.update(pair, conversation => {
+    if conversation.stage is :admitted { conversation.stage = :requested }
+  })
+}
+
 // Returns the new message's number.
 pub fn Conversations.add_message(edit self, tx: Tx, recipient: Str, text: MessageText) -> Int {
   pair = Pair.of(tx.user_id, recipient)

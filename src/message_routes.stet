@@ -2,6 +2,7 @@
 import error
 import json { Json }
 import server/http { Request, Response, SignedIn }
+import server/jobs
 import server/rate
 import server/verbs { Verbs }
 import ./accounts { id_of, name_of }
@@ -15,6 +16,9 @@ pub fn add_routes(edit router: http.Router<Text>) {
   router.read("GET /conversations/:name/messages", list_messages)
   router.write("POST /conversations/:name/messages", send)
   router.write("POST /conversations/:name/accept", accept)
+  router.background(() => {
+    jobs.when_due(database, state => state.trust.end_times(), messaging.expire)
+  })
 }
 
 data WantedFolder is http.Query {

@@ -54,7 +54,7 @@ fn admit(edit state: State, tx: Tx, recipient: Str, plan: Plan) -> Stage {
     :needs_no_trust => fail StalePlan {}
     :no_path => :requested
     :free(path) => {
-      if not state.trust.reserve(state.friends, tx.user_id, recipient, path) { fail StalePlan {} }
+      if not state.trust.reserve(tx, state.friends, recipient, path) { fail StalePlan {} }
       :admitted
     }
   }
@@ -71,6 +71,12 @@ pub fn accept(edit state: State, tx: Tx, other: Str) {
   } else if not state.conversations.is_open(pair) {
     fail not_accepted()
   }
+}
+
+// Frees the units of a message that was never accepted. It then leaves the inbox, so that the same
+// units never stand behind two messages there.
+pub fn expire(edit state: State, edit tx: Tx, pair: Pair) {
+  if state.trust.expire(tx.now, pair) { state.conversations.demote(pair) }
 }
 
 fn not_accepted() -> error.Error {

@@ -1,7 +1,7 @@
 import tasks
-import server/scenarios { TestClient }
+import server/scenarios { TestClient, day, kill, move_clock, start, wait }
 import ./scenes {
-  accept_from, befriend, folder, friends_of, gets_through, sign_up, with_server, write_to,
+  accept_from, befriend, folder, friends_of, gets_through, log_in, sign_up, with_server, write_to,
 }
 
 data Town { hub: TestClient, mal: TestClient, neighbors: List<TestClient> }
@@ -95,5 +95,27 @@ test "two strangers who write to each other at once have one open conversation" 
     _ = simulate(only: [], () => tasks.all(() => write_to(ann, "bo"), () => write_to(bo, "ann")))
     expect ann.get("/conversations").json_at("conversations.0.is_open") == "true"
     expect bo.get("/conversations/ann/messages").int_at("messages.size") == 2
+  })
+}
+
+test "an ignored message gives up its units and its place after 90 days" with scenarios {
+  with_server(() => {
+    _ = used_up_town()
+    move_clock(day * 90 - 1m)
+    wait(5s)
+    mal = log_in("mal")
+    expect not gets_through(mal, log_in("n3"))
+    expect folder(log_in("n0"), "inbox") == ["mal"]
+
+    // The server is down when the time comes.
+    kill()
+    move_clock(1m)
+    start([])
+    wait(5s)
+    first = log_in("n0")
+    expect folder(first, "inbox").is_empty() and folder(first, "requests") == ["mal"]
+    expect gets_through(mal, log_in("n4"))
+    expect write_to(mal, "n0").status() == 409
+    expect accept_from(first, "mal").status() == 204
   })
 }

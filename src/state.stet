@@ -38,11 +38,11 @@ pub State is saved_state.Stored {
     within_capacity = trust.is_within_capacity(before.trust)
     tx.guard_rule("no friendship carries more than its capacity", within_capacity)
 
-    along_friendships = trust.follows_friendships(before.trust, friends, tx.user_id)
+    along_friendships = trust.follows_friendships(before.trust, friends, tx)
     tx.guard_rule("units are reserved along a path from the sender", along_friendships)
 
-    freed_rightly = trust.is_freed_rightly(before.trust, tx.user_id)
-    tx.guard_rule("only the recipient frees units", freed_rightly)
+    freed_rightly = trust.is_freed_rightly(before.trust, tx)
+    tx.guard_rule("only the recipient frees units early", freed_rightly)
 
     is_backed = conversations.all_changed(before.conversations, pair => after.is_backed(pair))
       and trust.all_changed(before.trust, pair => after.is_backed(pair))

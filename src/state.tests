@@ -26,7 +26,7 @@ fn strangers() -> State {
 // Mal's first message is in Ann's inbox.
 fn admitted() -> State {
   var state = strangers()
-  expect state.trust.reserve(state.friends, "mal", "ann", ["mal", "hub", "ann"])
+  expect state.trust.reserve(by("mal"), state.friends, "ann", ["mal", "hub", "ann"])
   state.conversations.start(by("mal"), "ann", :admitted)
   state
 }

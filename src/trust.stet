@@ -2,6 +2,7 @@
 //
 // They're kept by the pair of members, apart from the friendship itself, so ending a friendship and
 // making it again frees nothing.
+import server/saved_state { Tx }
 import server/store
 import ./friends { Friends }
 import ./pair { Pair }
@@ -10,11 +11,15 @@ import ./paths
 // The units that one friendship has, for both directions together.
 pub const capacity = 3
 
+// How long a message keeps its units unless it's accepted. It's the same whether it's ignored or
+// reported, or a sender could tell which by testing when the units come free.
+pub const hold_time = 2_160h  // 90 days
+
 // The ids of the members that a first message passes, from its sender to its recipient.
 pub type TrustPath = List<Text> where it.size >= 2
 
 // One unit on each friendship of a path.
-pub data Reservation { path: TrustPath }
+pub data Reservation { path: TrustPath, ends_at: Moment }
 
 fn Reservation.sender(self) -> Str { @path[0] }
 fn Reservation.recipient(self) -> Str { @path[@path.size - 1] }
@@ -24,11 +29,12 @@ pub fn hops(path: TrustPath) -> List<Pair> {
   List.filled_by(path.size - 1, at => Pair.of(path[at], path[at + 1]))
 }
 
-data ReservationIndexes { friendship: store.Index<Pair> }
+data ReservationIndexes { friendship: store.Index<Pair>, ends: store.Due }
 
 ReservationIndexes is store.Indexes<Pair, Reservation> {
   fn add_keys(edit self, _ends: Pair, reservation: Reservation) {
     for hop in hops(reservation.path) { @friendship.add(hop) }
+    @ends.add(reservation.ends_at)
   }
 }
 
@@ -61,15 +67,10 @@ pub fn Trust.free_path(self, friends: Friends, sender: Str, recipient: Str) -> T
 }
 
 // Reserves a unit on each friendship of the path. Returns false, and reserves none, unless it's a
-// path of friendships from `sender` to `recipient` that all have room.
-pub fn Trust.reserve(
-  edit self,
-  friends: Friends,
-  sender: Str,
-  recipient: Str,
-  path: TrustPath,
-) -> Bool {
-  reservation = Reservation { path }
+// path of friendships from the sender to `recipient` that all have room.
+pub fn Trust.reserve(edit self, tx: Tx, friends: Friends, recipient: Str, path: TrustPath) -> Bool {
+  sender = tx.user_id
+  reservation = Reservation { path, ends_at: tx.now + hold_time }
   if reservation.sender() != sender or reservation.recipient() != recipient { return false }
   if not hops(path).all(hop => friends.are_friends(hop.low, hop.high) and @has_room(hop)) {
     return false
@@ -87,6 +88,15 @@ pub fn Trust.release(edit self, sender: Str, recipient: Str) {
   }
 }
 
+pub fn Trust.end_times(self) -> store.Times<Pair> { @reservations.times(it => it.ends) }
+
+// Frees a reservation if its time is up, and returns whether it did.
+pub fn Trust.expire(edit self, now: Moment, ends: Pair) -> Bool {
+  is_due = @reservations.get(ends) is some(reservation) and reservation.ends_at <= now
+  if is_due { @reservations.remove(ends) }
+  is_due
+}
+
 // ## Rules
 
 pub fn Trust.is_within_capacity(self, before: Trust) -> Bool {
@@ -96,21 +106,24 @@ pub fn Trust.is_within_capacity(self, before: Trust) -> Bool {
   })
 }
 
-// A reservation is made by its sender, along friendships that lead to its recipient, and is never
-// edited.
-pub fn Trust.follows_friendships(self, before: Trust, friends: Friends, member: Str) -> Bool {
+// A reservation is made by its sender, along friendships that lead to its recipient. It's made
+// for the whole of `hold_time`, and is never edited.
+pub fn Trust.follows_friendships(self, before: Trust, friends: Friends, tx: Tx) -> Bool {
   @reservations.all_changes(before.reservations, (ends, old_row, new_row) => {
     reservation = new_row else return true
     old_row is none
-      and reservation.sender() == member
-      and ends == Pair.of(member, reservation.recipient())
+      and reservation.sender() == tx.user_id
+      and ends == Pair.of(tx.user_id, reservation.recipient())
+      and reservation.ends_at == tx.now + hold_time
       and hops(reservation.path).all(hop => friends.are_friends(hop.low, hop.high))
   })
 }
 
-// Only its recipient frees a reservation.
-pub fn Trust.is_freed_rightly(self, before: Trust, member: Str) -> Bool {
-  @reservations.all_old_rows(before.reservations, reservation => reservation.recipient() == member)
+// Only its recipient frees a reservation before its time is up.
+pub fn Trust.is_freed_rightly(self, before: Trust, tx: Tx) -> Bool {
+  @reservations.all_old_rows(before.reservations, reservation => {
+    reservation.ends_at <= tx.now or reservation.recipient() == tx.user_id
+  })
 }
 
 // Whether `rule` is true of the ends of each reservation that has been made or freed.

@@ -18,7 +18,10 @@ fn star() -> Friends {
 
 // Saves a reservation with none of `reserve`'s checks.
 fn Trust.force(edit self, path: TrustPath) {
-  @reservations.put(Pair.of(path[0], path[path.size - 1]), Reservation { path })
+  @reservations.put(Pair.of(path[0], path[path.size - 1]), Reservation {
+    path,
+    ends_at: now + hold_time,
+  })
 }
 
 test "the rule refuses a fourth reservation on a friendship" {
@@ -34,14 +37,23 @@ test "the rule refuses a path that isn't the sender's, or that skips a friendshi
   (member, via) = each(("mal", "hub"), ("a", "hub"), ("mal", "b"))
   var trust = Trust()
   trust.force(["mal", via, "a"])
-  expect trust.follows_friendships(Trust(), star(), member) == (member == "mal" and via == "hub")
+  expect trust.follows_friendships(Trust(), star(), by(member))
+    == (member == "mal" and via == "hub")
 }
 
-test "the rule lets only its recipient free a reservation" {
+test "the rule lets only its recipient free a reservation early" {
   var before = Trust()
   before.force(["mal", "hub", "a"])
   var after = copy before
   after.release("mal", "a")
   member = each("mal", "hub", "a", "")
-  expect after.is_freed_rightly(before, member) == (member == "a")
+  expect after.is_freed_rightly(before, saved_state.fake_tx(member, now + hold_time - 1ms))
+    == (member == "a")
+  expect after.is_freed_rightly(before, saved_state.fake_tx(member, now + hold_time))
+}
+
+test "the rule refuses a reservation that would end too soon" {
+  var trust = Trust()
+  trust.force(["mal", "hub", "a"])
+  expect not trust.follows_friendships(Trust(), star(), saved_state.fake_tx("mal", now + 1h))
 }
