@@ -14,18 +14,32 @@ pub data Message { author: Text, text: MessageText, sent_at: Moment }
 // while it holds units of trust, and otherwise `requested`.
 pub type Stage = requested | admitted | open
 
-data Conversation { starter: Text, stage: Stage, message_count: Size, last_at: Moment }
+data Conversation {
+  starter: Text,
+  stage: Stage,
+  message_count: Size,
+  last_at: Moment,
+  is_reported_by_starter: Bool = false,
+  is_reported_by_recipient: Bool = false,
+}
+
+fn Conversation.is_reported_by(self, member: Str) -> Bool {
+  if member == @starter { @is_reported_by_starter } else { @is_reported_by_recipient }
+}
 
 // Where a member finds a conversation. `sent` has their own first messages that wait for an answer.
-pub type Folder = inbox | requests | sent
+pub type Folder = inbox | requests | sent | spam
 
-fn Conversation.folder_for(self, member: Str) -> Folder { folder_of(@stage, @starter == member) }
+fn Conversation.folder_for(self, member: Str) -> Folder {
+  folder_of(@is_reported_by(member), @stage, @starter == member)
+}
 
-table folder_of(stage: Stage, is_starter: Bool) -> Folder {
-  :open      | _     => :inbox
-  _          | true  => :sent
-  :admitted  | false => :inbox
-  :requested | false => :requests
+table folder_of(has_reported: Bool, stage: Stage, is_starter: Bool) -> Folder {
+  true  | _          | _     => :spam
+  false | :open      | _     => :inbox
+  false | _          | true  => :sent
+  false | :admitted  | false => :inbox
+  false | :requested | false => :requests
 }
 
 // By member, folder and the time of the last message.
@@ -58,6 +72,10 @@ pub fn Conversations.is_admitted(self, pair: Pair) -> Bool { @rows.get(pair)?.st
 // Whether the two have a conversation that `member` didn't start.
 pub fn Conversations.was_sent_to(self, member: Str, other: Str) -> Bool {
   @rows.get(Pair.of(member, other)) is some(conversation) and conversation.starter != member
+}
+
+pub fn Conversations.has_reported(self, member: Str, other: Str) -> Bool {
+  @rows.get(Pair.of(member, other)) is some(conversation) and conversation.is_reported_by(member)
 }
 
 // What a member is told about one of their conversations. `other` is the other member's id.
@@ -114,6 +132,21 @@ pub fn Conversations.demote(edit self, pair: Pair) {
   })
 }
 
+// Makes or withdraws the member's report of their conversation with `other`.
+pub fn Conversations.set_reported(edit self, tx: Tx, other: Str, is_reported: Bool) {
+  pair = Pair.of(tx.user_id, other)
+  var conversation = error.found(@rows.get(pair))
+  if conversation.starter != tx.user_id {
+    conversation.is_reported_by_recipient = is_reported
+  } else if conversation.stage is :open {
+    conversation.is_reported_by_starter = is_reported
+  } else {
+    fail error.conflict("they haven't written to you", code: "nothing_to_report")
+  }
+
+  @rows.put(pair, conversation)
+}
+
 // Returns the new message's number.
 pub fn Conversations.add_message(edit self, tx: Tx, recipient: Str, text: MessageText) -> Int {
   pair = Pair.of(tx.user_id, recipient)
@@ -160,4 +193,17 @@ pub fn Conversations.waits_for_acceptance(
   })
 
   only_first and opened_rightly
+}
+
+// A report is made or withdrawn only by the member whose report it is.
+pub fn Conversations.has_true_reports(self, before: Conversations, member: Str) -> Bool {
+  @rows.all_changes(before.rows, (pair, old_row, new_row) => {
+    row = new_row else return true
+    keeps_report(old_row, row, pair.low, member) and keeps_report(old_row, row, pair.high, member)
+  })
+}
+
+fn keeps_report(old_row: Conversation?, row: Conversation, reporter: Str, member: Str) -> Bool {
+  had_reported = old_row is some(earlier) and earlier.is_reported_by(reporter)
+  reporter == member or row.is_reported_by(reporter) == had_reported
 }

@@ -36,3 +36,13 @@ test "the rule lets only its recipient open a stranger's conversation" {
   member = each("ann", "bo", "cy")
   expect after.waits_for_acceptance(before, Friends(), member) == (member == "bo")
 }
+
+test "the rule lets nobody else make or withdraw a member's report" {
+  is_reported = each(true, false)
+  var before = unanswered()
+  before.set_reported(by("bo"), "ann", not is_reported)
+  var after = copy before
+  after.set_reported(by("bo"), "ann", is_reported)
+  member = each("ann", "bo", "cy", "")
+  expect after.has_true_reports(before, member) == (member == "bo")
+}

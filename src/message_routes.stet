@@ -16,6 +16,8 @@ pub fn add_routes(edit router: http.Router<Text>) {
   router.read("GET /conversations/:name/messages", list_messages)
   router.write("POST /conversations/:name/messages", send)
   router.write("POST /conversations/:name/accept", accept)
+  router.write("PUT /conversations/:name/report", report)
+  router.write("DELETE /conversations/:name/report", withdraw_report)
   router.background(() => {
     jobs.when_due(database, state => state.trust.end_times(), messaging.expire)
   })
@@ -102,6 +104,26 @@ const stale_plan = "stale_plan"
 fn accept(caller: SignedIn<Text>, request: Request, name: Str) -> Response {
   database.write(request, caller, (state, tx) => {
     messaging.accept(edit state, tx, id_of(tx.members, name))
+    http.empty(204)
+  })
+}
+
+fn report(caller: SignedIn<Text>, request: Request, name: Str) -> Response {
+  set_reported(caller, request, name, true)
+}
+
+fn withdraw_report(caller: SignedIn<Text>, request: Request, name: Str) -> Response {
+  set_reported(caller, request, name, false)
+}
+
+fn set_reported(
+  caller: SignedIn<Text>,
+  request: Request,
+  name: Str,
+  is_reported: Bool,
+) -> Response {
+  database.write(request, caller, (state, tx) => {
+    state.conversations.set_reported(tx, id_of(tx.members, name), is_reported)
     http.empty(204)
   })
 }

@@ -31,6 +31,7 @@ pub fn send(edit state: State, tx: Tx, recipient: Str, text: MessageText, plan: 
     fail error.bad_request("you can't write to yourself", code: "yourself")
   }
 
+  refuse_if_reported(state, tx, recipient)
   pair = Pair.of(sender, recipient)
   are_friends = state.friends.are_friends(sender, recipient)
 
@@ -64,6 +65,7 @@ fn admit(edit state: State, tx: Tx, recipient: Str, plan: Plan) -> Stage {
 pub fn accept(edit state: State, tx: Tx, other: Str) {
   pair = Pair.of(tx.user_id, other)
   if not state.conversations.has(pair) { fail error.not_found() }
+  refuse_if_reported(state, tx, other)
 
   if state.conversations.was_sent_to(tx.user_id, other) {
     state.conversations.open(pair)
@@ -77,6 +79,13 @@ pub fn accept(edit state: State, tx: Tx, other: Str) {
 // units never stand behind two messages there.
 pub fn expire(edit state: State, edit tx: Tx, pair: Pair) {
   if state.trust.expire(tx.now, pair) { state.conversations.demote(pair) }
+}
+
+// A member has to withdraw their own report first, so that a slip can't free a spammer's units.
+fn refuse_if_reported(state: State, tx: Tx, other: Str) {
+  if state.conversations.has_reported(tx.user_id, other) {
+    fail error.conflict("you've reported this conversation", code: "reported_by_you")
+  }
 }
 
 fn not_accepted() -> error.Error {

@@ -1,7 +1,8 @@
 import tasks
 import server/scenarios { TestClient, day, kill, move_clock, start, wait }
 import ./scenes {
-  accept_from, befriend, folder, friends_of, gets_through, log_in, sign_up, with_server, write_to,
+  accept_from, befriend, folder, friends_of, gets_through, log_in, report, sign_up, with_server,
+  write_to,
 }
 
 data Town { hub: TestClient, mal: TestClient, neighbors: List<TestClient> }
@@ -117,5 +118,51 @@ test "an ignored message gives up its units and its place after 90 days" with sc
     expect gets_through(mal, log_in("n4"))
     expect write_to(mal, "n0").status() == 409
     expect accept_from(first, "mal").status() == 204
+  })
+}
+
+test "a report keeps the units tied up until it's withdrawn" with scenarios {
+  with_server(() => {
+    Town { mal, neighbors, .. } = used_up_town()
+    ann = neighbors[0]
+    expect report(ann, "mal").status() == 204
+    expect folder(ann, "spam") == ["mal"] and folder(ann, "inbox").is_empty()
+    expect accept_from(ann, "mal").status() == 409 and write_to(ann, "mal").status() == 409
+
+    // Mal can't withdraw it.
+    expect mal.delete("/conversations/n0/report").status() == 409
+    expect not gets_through(mal, neighbors[3])
+
+    expect ann.delete("/conversations/mal/report").status() == 204
+    expect folder(ann, "inbox") == ["mal"] and not gets_through(mal, neighbors[4])
+    expect accept_from(ann, "mal").status() == 204
+    expect gets_through(mal, neighbors[5])
+  })
+}
+
+test "a reported message gives up its units after 90 days, and stays in spam" with scenarios {
+  with_server(() => {
+    expect report(used_up_town().neighbors[0], "mal").status() == 204
+    move_clock(day * 90 - 1m)
+    wait(5s)
+    mal = log_in("mal")
+    expect not gets_through(mal, log_in("n3"))
+    wait(1m)
+    for name in ["n4", "n5"] { expect gets_through(mal, log_in(name)) }
+    expect folder(log_in("n0"), "spam") == ["mal"]
+  })
+}
+
+test "either member can report an open conversation, and nobody else" with scenarios {
+  with_server(() => {
+    (ann, bo, cy) = (sign_up("ann"), sign_up("bo"), sign_up("cy"))
+    _ = write_to(ann, "bo")
+    expect report(ann, "bo").status() == 409 and report(cy, "bo").status() == 404
+    _ = accept_from(bo, "ann")
+    (reporter, other) = if each(true, false) { (ann, bo) } else { (bo, ann) }
+    expect report(reporter, other.name).status() == 204
+    expect write_to(other, reporter.name).status() == 201
+    expect folder(reporter, "spam") == [other.name] and folder(reporter, "inbox").is_empty()
+    expect folder(other, "inbox") == [reporter.name] and folder(other, "spam").is_empty()
   })
 }

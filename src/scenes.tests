@@ -27,6 +27,10 @@ pub fn accept_from(recipient: TestClient, name: Str) -> Reply {
   recipient.post("/conversations/{name}/accept", "")
 }
 
+pub fn report(reporter: TestClient, name: Str) -> Reply {
+  reporter.put("/conversations/{name}/report", "")
+}
+
 // Returns whom the conversations in one of the client's folders are with.
 pub fn folder(client: TestClient, name: Str) -> List<Text> {
   reply = client.get("/conversations?folder={name}")

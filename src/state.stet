@@ -35,14 +35,21 @@ pub State is saved_state.Stored {
     one_message = conversations.waits_for_acceptance(before.conversations, friends, tx.user_id)
     tx.guard_rule("a stranger gets one message until it's accepted", one_message)
 
+    true_reports = conversations.has_true_reports(before.conversations, tx.user_id)
+    tx.guard_rule("nobody makes or withdraws another's report", true_reports)
+
     within_capacity = trust.is_within_capacity(before.trust)
     tx.guard_rule("no friendship carries more than its capacity", within_capacity)
 
     along_friendships = trust.follows_friendships(before.trust, friends, tx)
     tx.guard_rule("units are reserved along a path from the sender", along_friendships)
 
-    freed_rightly = trust.is_freed_rightly(before.trust, tx)
-    tx.guard_rule("only the recipient frees units early", freed_rightly)
+    freed_rightly = trust.is_freed_rightly(before.trust, tx, sender => {
+      conversations.is_open(Pair.of(tx.user_id, sender))
+        and not conversations.has_reported(tx.user_id, sender)
+    })
+
+    tx.guard_rule("only acceptance frees units early, and not under a report", freed_rightly)
 
     is_backed = conversations.all_changed(before.conversations, pair => after.is_backed(pair))
       and trust.all_changed(before.trust, pair => after.is_backed(pair))

@@ -44,3 +44,15 @@ test "a message can't be put or left in an inbox without its units" {
   )
   expect not is_allowed(admitted(), "ann", (state, _) => state.trust.release("mal", "ann"))
 }
+
+test "a reported message's units can't be freed, even by its recipient" {
+  is_reported = each(true, false)
+  var before = admitted()
+  before.conversations.set_reported(by("ann"), "mal", is_reported)
+  is_freed = is_allowed(before, "ann", (state, _) => {
+    state.conversations.open(Pair.of("mal", "ann"))
+    state.trust.release("mal", "ann")
+  })
+
+  expect is_freed == not is_reported
+}

@@ -119,10 +119,12 @@ pub fn Trust.follows_friendships(self, before: Trust, friends: Friends, tx: Tx) 
   })
 }
 
-// Only its recipient frees a reservation before its time is up.
-pub fn Trust.is_freed_rightly(self, before: Trust, tx: Tx) -> Bool {
+// A reservation is freed before its time only by its recipient, once `has_accepted` is true of its
+// sender.
+pub fn Trust.is_freed_rightly(self, before: Trust, tx: Tx, has_accepted: fn(Str) -> Bool) -> Bool {
   @reservations.all_old_rows(before.reservations, reservation => {
-    reservation.ends_at <= tx.now or reservation.recipient() == tx.user_id
+    reservation.ends_at <= tx.now
+      or (reservation.recipient() == tx.user_id and has_accepted(reservation.sender()))
   })
 }
 

@@ -47,9 +47,14 @@ test "the rule lets only its recipient free a reservation early" {
   var after = copy before
   after.release("mal", "a")
   member = each("mal", "hub", "a", "")
-  expect after.is_freed_rightly(before, saved_state.fake_tx(member, now + hold_time - 1ms))
-    == (member == "a")
-  expect after.is_freed_rightly(before, saved_state.fake_tx(member, now + hold_time))
+  has_accepted = each(true, false)
+  (early, due) = (
+    saved_state.fake_tx(member, now + hold_time - 1ms),
+    saved_state.fake_tx(member, now + hold_time),
+  )
+  expect after.is_freed_rightly(before, early, _ => has_accepted)
+    == (member == "a" and has_accepted)
+  expect after.is_freed_rightly(before, due, _ => has_accepted)
 }
 
 test "the rule refuses a reservation that would end too soon" {
