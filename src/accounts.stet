@@ -6,6 +6,9 @@ import server/members
 import server/verbs { Verbs }
 import ./state { database }
 
+// Ordinary members have the role 0.
+pub const moderator_role = 1
+
 pub fn add_routes(edit router: http.Router<Text>) {
   router.write("POST /logout", log_out)
 

@@ -78,6 +78,11 @@ pub fn Conversations.has_reported(self, member: Str, other: Str) -> Bool {
   @rows.get(Pair.of(member, other)) is some(conversation) and conversation.is_reported_by(member)
 }
 
+// This is only for moderators' counts.
+pub fn Conversations.is_reported_by_recipient(self, pair: Pair) -> Bool {
+  @rows.get(pair)?.is_reported_by_recipient == true
+}
+
 // What a member is told about one of their conversations. `other` is the other member's id.
 pub data Summary { other: Text, is_open: Bool, message_count: Size, last_at: Moment }
 

@@ -15,12 +15,14 @@ import server/saved_state_disk
 import ./accounts
 import ./friend_routes
 import ./message_routes
+import ./moderation
 import ./state { database }
 
 fn add_routes(edit router: http.Router<Text>) {
   accounts.add_routes(edit router)
   friend_routes.add_routes(edit router)
   message_routes.add_routes(edit router)
+  moderation.add_routes(edit router)
   router.health("/healthz", () => true)
 }
 
@@ -34,11 +36,17 @@ fn main() {
   host = settings.host("HOST") else "127.0.0.1"
   port = settings.port("PORT") else 8080
 
-  http_config = http.Config { max_body: 65_536 }
+  http_config = http.Config { max_body: 65_536, staff_role: accounts.moderator_role }
 
   // Check the settings first, since opening the data may upgrade it, and that can't be undone.
   http_config.validate(host)
   with saved_state.Store = saved_state_disk.open(database) {
+    members.add_admin_from_env(
+      "MODERATOR_NAME",
+      "MODERATOR_PASSWORD",
+      database,
+      accounts.moderator_role,
+    )
     cores.each(config.core_count(port), _ => {
       http.serve(
         host,

@@ -5,7 +5,7 @@ import server/http { Request, Response, SignedIn }
 import server/jobs
 import server/rate
 import server/verbs { Verbs }
-import ./accounts { id_of, name_of }
+import ./accounts { id_of, moderator_role, name_of }
 import ./conversations { Folder, MessageText }
 import ./messaging { StalePlan }
 import ./paging { PageSize }
@@ -78,6 +78,11 @@ data Sent is Json { number: Int, sent_at: Moment }
 
 // The reply is the same whichever folder the message goes to.
 fn send(caller: SignedIn<Text>, request: Request, name: Str, new: NewMessage) -> Response {
+  // A moderator's counts would show them their own message's path, and whether it was reported.
+  if caller.role >= moderator_role {
+    fail error.forbidden("moderators can't send messages", code: "moderator")
+  }
+
   rate.enforce(sending, caller.id)
   recipient = id_of(database.members(), name)
 

@@ -8,7 +8,7 @@ import ./trust { TrustPath }
 
 // What a search found for a message. A search may cover much of the network, so it's made before
 // the change that sends the message, where other writers would have to wait for it.
-pub type Plan = needs_no_trust | free(TrustPath) | no_path
+pub type Plan = needs_no_trust | free(TrustPath) | no_path(bottlenecks: List<Pair>)
 
 pub fn plan_for(state: State, sender: Str, recipient: Str) -> Plan {
   if sender == recipient
@@ -17,8 +17,8 @@ pub fn plan_for(state: State, sender: Str, recipient: Str) -> Plan {
     return :needs_no_trust
   }
 
-  path = state.trust.free_path(state.friends, sender, recipient) else return :no_path
-  :free(path)
+  if state.trust.free_path(state.friends, sender, recipient) is some(path) { return :free(path) }
+  :no_path(state.trust.bottlenecks(state.friends, sender, recipient))
 }
 
 // The state has changed since the plan was made, as when another message took the last unit.
@@ -53,7 +53,10 @@ pub fn send(edit state: State, tx: Tx, recipient: Str, text: MessageText, plan: 
 fn admit(edit state: State, tx: Tx, recipient: Str, plan: Plan) -> Stage {
   match plan {
     :needs_no_trust => fail StalePlan {}
-    :no_path => :requested
+    :no_path(bottlenecks) => {
+      for friendship in bottlenecks { state.shortages.record(tx.now, friendship) }
+      :requested
+    }
     :free(path) => {
       if not state.trust.reserve(tx, state.friends, recipient, path) { fail StalePlan {} }
       :admitted

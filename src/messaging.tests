@@ -1,19 +1,8 @@
 import tasks
 import server/scenarios { TestClient, day, kill, move_clock, start, wait }
 import ./scenes {
-  accept_from, befriend, folder, friends_of, gets_through, log_in, report, sign_up, with_server,
-  write_to,
-}
-
-data Town { hub: TestClient, mal: TestClient, neighbors: List<TestClient> }
-
-// Mal's only friend is Hub, and Mal has used up that friendship on the first three neighbors.
-fn used_up_town() -> Town {
-  (hub, mal) = (sign_up("hub"), sign_up("mal"))
-  befriend(hub, mal)
-  neighbors = friends_of(hub, ["n0", "n1", "n2", "n3", "n4", "n5"])
-  for neighbor in neighbors[..3] { expect gets_through(mal, neighbor) }
-  Town { hub, mal, neighbors }
+  Town, used_up_town, accept_from, befriend, folder, friends_of, gets_through, log_in, report,
+  sign_up, with_server, write_to,
 }
 
 test "a friendship carries three first messages, in both directions together" with scenarios {

@@ -3,7 +3,10 @@ import json
 import server/scenarios { Reply, TestClient, anonymous, as_user }
 import ./main
 
-pub fn with_server(scene: fn()) { scenarios.run(main.main, scene) }
+pub fn with_server(scene: fn()) {
+  settings = ["MODERATOR_NAME=moderator", "MODERATOR_PASSWORD=moderator password"]
+  scenarios.run(main.main, settings: settings, scene)
+}
 
 pub fn sign_up(name: Str) -> TestClient {
   as_user(name).with_login(anonymous().post("/join", "name={name}&password={name}+password", :form))
@@ -50,4 +53,15 @@ pub fn gets_through(sender: TestClient, recipient: TestClient) -> Bool {
   is_in_inbox = folder(recipient, "inbox").has(sender.name)
   expect folder(recipient, "requests").has(sender.name) != is_in_inbox
   is_in_inbox
+}
+
+pub data Town { hub: TestClient, mal: TestClient, neighbors: List<TestClient> }
+
+// Mal's only friend is Hub, and Mal has used up that friendship on the first three neighbors.
+pub fn used_up_town() -> Town {
+  (hub, mal) = (sign_up("hub"), sign_up("mal"))
+  befriend(hub, mal)
+  neighbors = friends_of(hub, ["n0", "n1", "n2", "n3", "n4", "n5"])
+  for neighbor in neighbors[..3] { expect gets_through(mal, neighbor) }
+  Town { hub, mal, neighbors }
 }

@@ -4,6 +4,7 @@ import server/store
 import ./conversations { Conversations }
 import ./friends { Friends }
 import ./pair { Pair }
+import ./shortages { Shortages }
 import ./trust { Trust }
 
 // Each part keeps its tables private to its own module. They name members by id.
@@ -11,6 +12,7 @@ pub type State {
   pub friends: Friends = Friends(),
   pub conversations: Conversations = Conversations(),
   pub trust: Trust = Trust(),
+  pub shortages: Shortages = Shortages(),
 }
 
 pub State is store.Tables
@@ -24,7 +26,7 @@ pub State is saved_state.Stored {
   // saved.
   fn rules(before: State, after: State, edit tx: Tx) {
     // A new part won't compile until it's listed here.
-    State { friends, conversations, trust } = after
+    State { friends, conversations, trust, shortages: _ } = after
 
     has_consent = friends.has_consent(before.friends, tx.user_id)
     tx.guard_rule("a friendship needs both members to ask", has_consent)

@@ -54,6 +54,11 @@ pub fn Trust.load(self, friendship: Pair) -> Int {
   @reservations.count_by(it => it.friendship, friendship)
 }
 
+// Returns the ends of each reservation that a friendship carries.
+pub fn Trust.carried_by(self, friendship: Pair) -> List<Pair> {
+  @reservations.all_with_key(it => it.friendship, friendship).keys()
+}
+
 pub fn Trust.has_room(self, friendship: Pair) -> Bool { @load(friendship) < capacity }
 
 // Returns a shortest path on which every friendship has a unit to spare.
@@ -64,6 +69,13 @@ pub fn Trust.free_path(self, friends: Friends, sender: Str, recipient: Str) -> T
     member => friends.of(member),
     (one, other) => @has_room(Pair.of(one, other)),
   )
+}
+
+// Returns the full friendships on a shortest path, which are none if the two aren't connected.
+pub fn Trust.bottlenecks(self, friends: Friends, sender: Str, recipient: Str) -> List<Pair> {
+  path =
+    paths.shortest(sender, recipient, member => friends.of(member), (_, _) => true) else return []
+  hops(path).filter(hop => not @has_room(hop))
 }
 
 // Reserves a unit on each friendship of the path. Returns false, and reserves none, unless it's a

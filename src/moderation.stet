@@ -1,0 +1,57 @@
+// What moderators see. It's counts for each friendship, and never a message or a path.
+import json { Json }
+import server/http { Request, Staff }
+import server/jobs
+import server/saved_state { Tx }
+import server/verbs { Verbs }
+import ./accounts { name_of }
+import ./paging { PageSize }
+import ./pair { Pair }
+import ./shortages { Shortage }
+import ./state { State, database }
+import ./trust
+
+pub fn add_routes(edit router: http.Router<Text>) {
+  router.read("GET /moderation/shortages", list_shortages)
+  router.background(() => jobs.when_due(database, state => state.shortages.quiet_times(), forget))
+}
+
+fn forget(edit state: State, edit _tx: Tx, friendship: Pair) { state.shortages.forget(friendship) }
+
+// A friendship's units that are reserved now, and how many of those are for reported messages.
+data Units { capacity: Int, reserved: Int, reported: Int }
+
+fn units_on(state: State, friendship: Pair) -> Units {
+  carried = state.trust.carried_by(friendship)
+  reported = carried.count(pair => state.conversations.is_reported_by_recipient(pair))
+  Units { capacity: trust.capacity, reserved: carried.size, reported }
+}
+
+data Wanted is http.Query { from: Text = "", limit: PageSize = paging.usual_size }
+
+data ShortageView {
+  between: List<Text>,
+  held_back: Int,
+  first_at: Moment,
+  last_at: Moment,
+  units: Units,
+}
+
+data ShortageList { shortages: List<ShortageView>, next: Text? }
+ShortageList is Json { writes_null = true }
+
+fn list_shortages(_: Staff<Text>, request: Request, wanted: Wanted) -> ShortageList {
+  (rows, next) = database.read(request, state => {
+    page = state.shortages.worst(wanted.from, wanted.limit)
+    (page.items.map(((pair, shortage)) => (pair, shortage, units_on(state, pair))), page.next)
+  })
+
+  everyone = database.members()
+  views = rows.filter_map(((pair, shortage, units)) => {
+    names: List<Text> = [try name_of(everyone, pair.low), try name_of(everyone, pair.high)]
+    Shortage { count, first_at, last_at } = shortage
+    ShortageView { between: names.sorted(), held_back: count, first_at, last_at, units }
+  })
+
+  ShortageList { shortages: views, next }
+}

@@ -1,0 +1,60 @@
+import server/scenarios { anonymous, day, move_clock, wait }
+import ./scenes {
+  accept_from, befriend, friends_of, gets_through, log_in, report, sign_up, used_up_town,
+  with_server, write_to,
+}
+
+const shortages_path = "/moderation/shortages"
+
+test "moderators see which friendships hold messages back, the worst first" with scenarios {
+  with_server(() => {
+    town = used_up_town()
+    moderator = log_in("moderator")
+    expect moderator.get(shortages_path).int_at("shortages.size") == 0
+
+    // Mal's friendship is full, and then so is the one that leads to n0.
+    for neighbor in town.neighbors[1..3] { expect gets_through(neighbor, town.neighbors[0]) }
+    _ = report(town.neighbors[1], "mal")
+    for neighbor in town.neighbors[3..] { expect not gets_through(town.mal, neighbor) }
+    expect not gets_through(town.neighbors[3], town.neighbors[0])
+
+    // No friendship is to blame when there's no path at all.
+    expect not gets_through(sign_up("loner"), town.hub)
+
+    reply = moderator.get(shortages_path)
+    expect reply.int_at("shortages.size") == 2
+    expect reply.json_at("shortages.0.between") == `["hub","mal"]`
+    expect reply.int_at("shortages.0.held_back") == 3
+    expect reply.json_at("shortages.0.units") == `{"capacity":3,"reserved":3,"reported":1}`
+    expect reply.json_at("shortages.1.between") == `["hub","n0"]`
+    expect reply.int_at("shortages.1.held_back") == 1
+    expect not reply.contains("hello")
+
+    cursor = moderator.get("{shortages_path}?limit=1").text_at("next")
+    second = moderator.get("{shortages_path}?from={cursor}")
+    expect second.json_at("shortages.0") == reply.json_at("shortages.1")
+  })
+}
+
+test "a shortage is forgotten after 30 quiet days" with scenarios {
+  with_server(() => {
+    expect not gets_through(used_up_town().mal, log_in("n3"))
+    move_clock(day * 20)
+    expect not gets_through(log_in("mal"), log_in("n4"))
+    move_clock(day * 29)
+    wait(5s)
+    expect log_in("moderator").get(shortages_path).int_at("shortages.0.held_back") == 2
+    move_clock(day)
+    wait(5s)
+    expect log_in("moderator").get(shortages_path).int_at("shortages.size") == 0
+  })
+}
+
+test "only moderators see shortages, and they can't send messages" with scenarios {
+  with_server(() => {
+    ann = sign_up("ann")
+    expect ann.get(shortages_path).status() == 403
+    expect anonymous().get(shortages_path).status() == 401
+    expect write_to(log_in("moderator"), "ann").status() == 403
+  })
+}
