@@ -12,13 +12,15 @@
 4. **What if the sender also owns the account that receives?** Then they see which folder the
    message landed in, and so whether some path had room. No design can hide that. They're never
    shown a path.
+5. **Can an account or a message be deleted?** The spec doesn't ask for it, so not yet. Whoever adds
+   it has to leave a deleted sender's reservations in place, or fake accounts could be recycled.
 
 ## Rules that must always hold
 1. None of my friendships ever carries more reservations than its capacity.
 2. A stranger's unanswered message is in my inbox only while it holds a unit on every friendship
    of a path from them to me. So more accounts behind the same friendships get no more through.
 3. Only my answer frees those units early, and nothing does while I have it reported. Ending a
-   friendship or deleting an account doesn't.
+   friendship doesn't.
 4. A stranger gets one message to me until I accept it.
 5. A sender is never told the path, the folder, or that I reported them.
 6. Nobody becomes my friend unless we both ask.

@@ -24,8 +24,9 @@ pub fn id_of(everyone: members.Members, name: Str) -> Text {
   error.found(everyone.by_name(name)).id
 }
 
-// Returns none if the member has left.
-pub fn name_of(everyone: members.Members, id: Str) -> Text? { everyone.get(id)?.name }
+pub fn name_of(everyone: members.Members, id: Str) -> Text {
+  everyone.get(id)?.name else panic("accounts are never removed")
+}
 
 data Joined is Json { name: Text }
 

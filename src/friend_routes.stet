@@ -28,7 +28,7 @@ fn list(caller: SignedIn<Text>, request: Request, wanted: Wanted) -> Names {
   })
 
   everyone = database.members()
-  Names { names: page.items.filter_map(id => name_of(everyone, id)), next: page.next }
+  Names { names: page.items.map(id => name_of(everyone, id)), next: page.next }
 }
 
 data Asked is Json { relation: Relation }

@@ -39,8 +39,8 @@ fn list_folder(caller: SignedIn<Text>, request: Request, wanted: WantedFolder) -
   })
 
   everyone = database.members()
-  views = page.items.filter_map(summary => ConversationView {
-    name: try name_of(everyone, summary.other),
+  views = page.items.map(summary => ConversationView {
+    name: name_of(everyone, summary.other),
     is_open: summary.is_open,
     message_count: summary.message_count,
     last_at: summary.last_at,
@@ -90,7 +90,6 @@ fn send(caller: SignedIn<Text>, request: Request, name: Str, new: NewMessage) ->
   loop {
     plan = database.read(request, state => messaging.plan_for(state, caller.id, recipient))
     return database.write(request, caller, (state, tx) => {
-      _ = error.found(tx.members.get(recipient))
       number = messaging.send(edit state, tx, recipient, new.text, plan) catch StalePlan {} {
         tx.rollback()  // This lets the request write again.
         fail error.conflict(code: stale_plan)

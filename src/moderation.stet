@@ -47,8 +47,8 @@ fn list_shortages(_: Staff<Text>, request: Request, wanted: Wanted) -> ShortageL
   })
 
   everyone = database.members()
-  views = rows.filter_map(((pair, shortage, units)) => {
-    names: List<Text> = [try name_of(everyone, pair.low), try name_of(everyone, pair.high)]
+  views = rows.map(((pair, shortage, units)) => {
+    names: List<Text> = [name_of(everyone, pair.low), name_of(everyone, pair.high)]
     Shortage { count, first_at, last_at } = shortage
     ShortageView { between: names.sorted(), held_back: count, first_at, last_at, units }
   })
