@@ -30,6 +30,7 @@ test "a friendship begins when both have asked, and either can end it" with scen
     expect names(ann, "outgoing") == "[]" and names(bo, "incoming") == "[]"
 
     expect ann.delete("/friends/bo").status() == 204
+    expect ann.delete("/friends/bo").status() == 404
     expect names(ann, "friend") == "[]" and names(bo, "friend") == "[]"
     expect bo.put("/friends/ann", "").text_at("relation") == "outgoing"
   })

@@ -75,6 +75,9 @@ pub fn Friends.ask(edit self, tx: Tx, other: Str) -> Relation {
 
 // Ends a friendship with `other`, or withdraws or declines a request.
 pub fn Friends.end(edit self, tx: Tx, other: Str) {
+  is_asked = @requests.has((tx.user_id, other)) or @requests.has((other, tx.user_id))
+  if not is_asked and not @are_friends(tx.user_id, other) { fail error.not_found() }
+
   @requests.remove((tx.user_id, other))
   @requests.remove((other, tx.user_id))
   @links.remove((tx.user_id, other))
