@@ -1,0 +1,202 @@
+// Runs generated histories through the code, and through a plain model of the spec's words. The
+// model calls nothing of the code's. Where several paths would do, it checks the code's choice.
+import error
+import server/saved_state { Tx }
+import ./messaging
+import ./pair { Pair }
+import ./state { State }
+
+const member_count = 8
+
+type Member = Int where 0 <= it < member_count
+type Days = Int where 1 <= it <= 60
+
+type Step =
+  | befriend(Member, Member)
+  | unfriend(Member, Member)
+  | write(Member, Member)
+  | write_to_all(Member)
+  | accept(Member, Member)
+  | report(Member, Member)
+  | withdraw(Member, Member)
+  | pass(Days)
+
+data Hold { from: Int, to: Int, path: List<Int>, last_day: Int }
+
+// Friendships are listed in both directions, and the other sets have (who did it, to whom).
+type Model {
+  today: Int = 0,
+  friends: Set<(Int, Int)> = Set(),
+  ever_friends: Set<(Int, Int)> = Set(),
+  started: Set<(Int, Int)> = Set(),
+  reported: Set<(Int, Int)> = Set(),
+  holds: List<Hold> = [],
+}
+
+fn links_of(path: [Int]) -> List<(Int, Int)> {
+  List.filled_by(path.size - 1, at => (path[at], path[at + 1]))
+}
+
+fn Model.load(self, one: Int, other: Int) -> Int {
+  @holds.sum(
+    hold => links_of(hold.path).count(link => link == (one, other) or link == (other, one))
+  )
+}
+
+fn Model.can_cross(self, one: Int, other: Int) -> Bool {
+  @friends.has((one, other)) and @load(one, other) < 3
+}
+
+fn Model.has_path(self, from: Int, to: Int) -> Bool {
+  var reached: List<Int> = [from]
+  for _ in 0..member_count {
+    for next in 0..member_count {
+      if not reached.has(next) and reached.any(one => @can_cross(one, next)) { reached.push(next) }
+    }
+  }
+
+  reached.has(to)
+}
+
+fn Model.accept(edit self, member: Int, sender: Int) {
+  if @reported.has((member, sender)) { return }
+  @holds.retain(hold => (hold.from, hold.to) != (sender, member))
+}
+
+type World { state: State = State {}, model: Model = Model {} }
+
+fn World.tx(self, member: Int) -> Tx {
+  saved_state.fake_tx("{member}", Moment.epoch() + 24h * @model.today)
+}
+
+// Makes a change as the store does, so one that fails leaves nothing. Returns whether it was saved.
+fn World.change(
+  edit self,
+  member: Int,
+  make_edit: fn(edit State, edit Tx) fails error.Error,
+) -> Bool {
+  var tx = @tx(member), after = copy @state
+  make_edit(edit after, edit tx) catch _ { return false }
+  saved_state.run_rules(@state, after, edit tx)
+  expect tx.broken_rule is none
+  @state = after
+  true
+}
+
+fn World.write(edit self, from: Int, to: Int) {
+  plan = messaging.plan_for(@state, "{from}", "{to}")
+  is_sent = @change(from, (state, tx) => {
+    _ = messaging.send(edit state, tx, "{to}", "hi", plan) catch messaging.StalePlan {} {
+      panic("the plan is new")
+    }
+  })
+
+  if from == to { return }
+  if @model.started.has((to, from)) { return @model.accept(from, to) }
+  if @model.started.has((from, to)) { return }
+
+  expect is_sent
+  @model.started.add((from, to))
+  if @model.friends.has((from, to)) { return }
+
+  expect (plan is :free(_)) == @model.has_path(from, to)
+  expect @state.conversations.is_admitted(Pair.of("{from}", "{to}")) == @model.has_path(from, to)
+  :free(names) = plan else return
+  path = names.map(name => name.to_int() else panic("a member's name is a number"))
+  expect path.first() == from and path.last() == to
+  expect links_of(path).all(((one, other)) => @model.can_cross(one, other))
+  @model.holds.push(Hold { from, to, path, last_day: @model.today + 89 })
+}
+
+fn World.take_step(edit self, step: Step) {
+  match step {
+    :befriend(one, other) => if one != other {
+      expect @change(one, (state, tx) => { _ = state.friends.ask(tx, "{other}") })
+      expect @change(other, (state, tx) => { _ = state.friends.ask(tx, "{one}") })
+      for link in [(one, other), (other, one)] {
+        @model.friends.add(link)
+        @model.ever_friends.add(link)
+      }
+    }
+    :unfriend(one, other) => {
+      _ = @change(one, (state, tx) => state.friends.end(tx, "{other}"))
+      for link in [(one, other), (other, one)] { @model.friends.swap_remove(link) }
+    }
+    :write(from, to) => @write(from, to)
+    :write_to_all(from) => for to in 0..member_count { @write(from, to) }
+    :accept(member, sender) => {
+      _ = @change(member, (state, tx) => messaging.accept(edit state, tx, "{sender}"))
+      @model.accept(member, sender)
+    }
+    :report(member, other) => {
+      if @change(member, (state, tx) => state.conversations.set_reported(tx, "{other}", true)) {
+        @model.reported.add((member, other))
+      }
+    }
+    :withdraw(member, other) => {
+      _ = @change(member, (state, tx) => state.conversations.set_reported(tx, "{other}", false))
+      @model.reported.swap_remove((member, other))
+    }
+    :pass(days) => {
+      @model.today += days
+      for hold in copy @model.holds {
+        pair = Pair.of("{hold.from}", "{hold.to}")
+        expect @change(-1, (state, tx) => messaging.expire(edit state, edit tx, pair))
+      }
+
+      today = @model.today
+      @model.holds.retain(hold => today <= hold.last_day)
+    }
+  }
+}
+
+// Member i + 1 starts as a friend of one earlier member, so there are many narrow places.
+fn world_of(parents: [Member; 7]) -> World {
+  var world = World {}
+  for at, parent in parents { world.take_step(:befriend(at + 1, parent % (at + 1))) }
+  world
+}
+
+test "each friendship carries what the model says, and never more than three" (
+  parents: [Member; 7],
+  steps: List<Step>,
+) {
+  var world = world_of(parents)
+  for step in steps {
+    world.take_step(step)
+    for one in 0..member_count {
+      for other in 0..one {
+        load = world.model.load(one, other)
+        expect load <= 3 and world.state.trust.load(Pair.of("{one}", "{other}")) == load
+      }
+    }
+  }
+}
+
+// This looks only at inboxes, and not at reservations.
+test "a crowd has at most three unanswered messages for each friendship that leads out of it" (
+  parents: [Member; 7],
+  steps: List<Step>,
+) {
+  var world = world_of(parents)
+  for step in steps { world.take_step(step) }
+  for member in 0..member_count { world.take_step(:write_to_all(member)) }
+
+  var waiting = List<(Int, Int)>()
+  for member in 0..member_count {
+    for summary in world.state.conversations.in_folder("{member}", :inbox, "", 50).items {
+      sender = summary.other.to_int() else panic("a member's name is a number")
+      if not summary.is_open { waiting.push((sender, member)) }
+    }
+  }
+
+  for crowd in 0..1 << member_count {
+    ways_out = world.model.ever_friends.count(link => leads_out(crowd, link))
+    expect waiting.count(message => leads_out(crowd, message)) <= 3 * ways_out
+  }
+}
+
+// `crowd` has a bit for each member who is in it.
+fn leads_out(crowd: Int, link: (Int, Int)) -> Bool {
+  ((crowd >> link.0) & 1) == 1 and ((crowd >> link.1) & 1) == 0
+}
