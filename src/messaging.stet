@@ -4,28 +4,26 @@ import server/saved_state { Tx }
 import ./conversations { MessageText, Stage }
 import ./pair { Pair }
 import ./state { State }
-import ./trust { TrustPath }
+import ./trust { Search }
 
-// What a search found for a message. A search may cover much of the network, so it's made before
-// the change that sends the message, where other writers would have to wait for it.
-pub type Plan = needs_no_trust | free(TrustPath) | no_path(bottlenecks: List<Pair>)
-
-pub fn plan_for(state: State, sender: Str, recipient: Str) -> Plan {
+// Searches for a path, or returns none if the message doesn't need one. A search may cover much of
+// the network, so it's made before the change that sends the message, where other writers would
+// have to wait for it.
+pub fn plan_for(state: State, sender: Str, recipient: Str) -> Search? {
   if sender == recipient
       or state.friends.are_friends(sender, recipient)
       or state.conversations.has(Pair.of(sender, recipient)) {
-    return :needs_no_trust
+    return none
   }
 
-  if state.trust.free_path(state.friends, sender, recipient) is some(path) { return :free(path) }
-  :no_path(state.trust.bottlenecks(state.friends, sender, recipient))
+  state.trust.search(state.friends, sender, recipient)
 }
 
 // The state has changed since the plan was made, as when another message took the last unit.
 pub data StalePlan {}
 
 // Returns the message's number in its conversation.
-pub fn send(edit state: State, tx: Tx, recipient: Str, text: MessageText, plan: Plan) -> Int {
+pub fn send(edit state: State, tx: Tx, recipient: Str, text: MessageText, plan: Search?) -> Int {
   sender = tx.user_id
   if recipient == sender {
     fail error.bad_request("you can't write to yourself", code: "yourself")
@@ -50,9 +48,9 @@ pub fn send(edit state: State, tx: Tx, recipient: Str, text: MessageText, plan: 
 }
 
 // Decides where a stranger's first message goes, and reserves its units.
-fn admit(edit state: State, tx: Tx, recipient: Str, plan: Plan) -> Stage {
-  match plan {
-    :needs_no_trust => fail StalePlan {}
+fn admit(edit state: State, tx: Tx, recipient: Str, plan: Search?) -> Stage {
+  search = plan else fail StalePlan {}
+  match search {
     :no_path(bottlenecks) => {
       for friendship in bottlenecks { state.shortages.record(tx.now, friendship) }
       :requested

@@ -99,9 +99,9 @@ fn World.write(edit self, from: Int, to: Int) {
   @model.started.add((from, to))
   if @model.friends.has((from, to)) { return }
 
-  expect (plan is :free(_)) == @model.has_path(from, to)
+  expect (plan is some(:free(_))) == @model.has_path(from, to)
   expect @state.conversations.is_admitted(Pair.of("{from}", "{to}")) == @model.has_path(from, to)
-  :free(names) = plan else return
+  some(:free(names)) = plan else return
   path = names.map(name => name.to_int() else panic("a member's name is a number"))
   expect path.first() == from and path.last() == to
   expect links_of(path).all(((one, other)) => @model.can_cross(one, other))

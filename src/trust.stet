@@ -61,21 +61,25 @@ pub fn Trust.carried_by(self, friendship: Pair) -> List<Pair> {
 
 pub fn Trust.has_room(self, friendship: Pair) -> Bool { @load(friendship) < capacity }
 
-// Returns a shortest path on which every friendship has a unit to spare.
-pub fn Trust.free_path(self, friends: Friends, sender: Str, recipient: Str) -> TrustPath? {
-  paths.shortest(
+// `no_path` has the full friendships on a shortest path, which are none if there's no path at all.
+pub type Search = free(TrustPath) | no_path(bottlenecks: List<Pair>)
+
+// Looks for a shortest path on which every friendship has a unit to spare. It ignores the
+// reservations at first, since that's quicker and usually settles it.
+pub fn Trust.search(self, friends: Friends, sender: Str, recipient: Str) -> Search {
+  direct = paths.shortest(sender, recipient, member => friends.of(member), (_, _) => true)
+    else return :no_path([])
+  bottlenecks = hops(direct).filter(hop => not @has_room(hop))
+  if bottlenecks.is_empty() { return :free(direct) }
+
+  detour = paths.shortest(
     sender,
     recipient,
     member => friends.of(member),
     (one, other) => @has_room(Pair.of(one, other)),
   )
-}
 
-// Returns the full friendships on a shortest path, which are none if the two aren't connected.
-pub fn Trust.bottlenecks(self, friends: Friends, sender: Str, recipient: Str) -> List<Pair> {
-  path =
-    paths.shortest(sender, recipient, member => friends.of(member), (_, _) => true) else return []
-  hops(path).filter(hop => not @has_room(hop))
+  :free(detour else return :no_path(bottlenecks))
 }
 
 // Reserves a unit on each friendship of the path. Returns false, and reserves none, unless it's a
