@@ -19,13 +19,10 @@ data Conversation {
   stage: Stage,
   message_count: Size,
   last_at: Moment,
-  is_reported_by_starter: Bool = false,
-  is_reported_by_recipient: Bool = false,
+  reporters: List<Text> = [],
 }
 
-fn Conversation.is_reported_by(self, member: Str) -> Bool {
-  if member == @starter { @is_reported_by_starter } else { @is_reported_by_recipient }
-}
+fn Conversation.is_reported_by(self, member: Str) -> Bool { @reporters.has(member) }
 
 // Where a member finds a conversation. `sent` has their own first messages that wait for an answer.
 pub type Folder = inbox | requests | sent | spam
@@ -80,7 +77,7 @@ pub fn Conversations.has_reported(self, member: Str, other: Str) -> Bool {
 
 // This is only for moderators' counts.
 pub fn Conversations.is_reported_by_recipient(self, pair: Pair) -> Bool {
-  @rows.get(pair)?.is_reported_by_recipient == true
+  @rows.get(pair) is some(row) and row.reporters.any(reporter => reporter != row.starter)
 }
 
 // What a member is told about one of their conversations. `other` is the other member's id.
@@ -141,14 +138,12 @@ pub fn Conversations.demote(edit self, pair: Pair) {
 pub fn Conversations.set_reported(edit self, tx: Tx, other: Str, is_reported: Bool) {
   pair = Pair.of(tx.user_id, other)
   var conversation = error.found(@rows.get(pair))
-  if conversation.starter != tx.user_id {
-    conversation.is_reported_by_recipient = is_reported
-  } else if conversation.stage is :open {
-    conversation.is_reported_by_starter = is_reported
-  } else {
+  if conversation.starter == tx.user_id and conversation.stage is not :open {
     fail error.conflict("they haven't written to you", code: "nothing_to_report")
   }
 
+  conversation.reporters.retain(reporter => reporter != tx.user_id)
+  if is_reported { conversation.reporters.push(tx.user_id) }
   @rows.put(pair, conversation)
 }
 
@@ -212,3 +207,6 @@ fn keeps_report(old_row: Conversation?, row: Conversation, reporter: Str, member
   had_reported = old_row is some(earlier) and earlier.is_reported_by(reporter)
   reporter == member or row.is_reported_by(reporter) == had_reported
 }
+
+// `is_admitted`, for claims.
+pub spec fn Conversations.admits(self, pair: Pair) -> Bool { @rows.row(pair)?.stage == :admitted }

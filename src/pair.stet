@@ -3,6 +3,11 @@ pub data Pair { low: Text, high: Text }
 pub Pair is Ordered
 
 pub fn Pair.of(one: Str, other: Str) -> Pair {
+  claim result.has(one) and result.has(other) and result.low <= result.high
+  claim every member: Text {
+    if result.has(member) { member == one or member == other }
+  }
+
   if one <= other { Pair { low: one, high: other } } else { Pair { low: other, high: one } }
 }
 

@@ -29,36 +29,60 @@ pub State is saved_state.Stored {
     State { friends, conversations, trust, shortages: _ } = after
 
     has_consent = friends.has_consent(before.friends, tx.user_id)
-    tx.guard_rule("a friendship needs both members to ask", has_consent)
+    kept_has_consent = tx.keeps_rule("a friendship needs both members to ask", has_consent)
+    proved require kept_has_consent
 
     true_authors = conversations.has_true_authors(before.conversations, tx.user_id)
-    tx.guard_rule("nobody writes in another's name", true_authors)
+    kept_true_authors = tx.keeps_rule("nobody writes in another's name", true_authors)
+    proved require kept_true_authors
 
     one_message = conversations.waits_for_acceptance(before.conversations, friends, tx.user_id)
-    tx.guard_rule("a stranger gets one message until it's accepted", one_message)
+    kept_one_message = tx.keeps_rule("a stranger gets one message until it's accepted", one_message)
+    proved require kept_one_message
 
     true_reports = conversations.has_true_reports(before.conversations, tx.user_id)
-    tx.guard_rule("nobody makes or withdraws another's report", true_reports)
+    kept_true_reports = tx.keeps_rule("nobody makes or withdraws another's report", true_reports)
+    proved require kept_true_reports
 
     within_capacity = trust.is_within_capacity(before.trust)
-    tx.guard_rule("no friendship carries more than its capacity", within_capacity)
+    kept_within_capacity =
+      tx.keeps_rule("no friendship carries more than its capacity", within_capacity)
+    proved require kept_within_capacity
 
     along_friendships = trust.follows_friendships(before.trust, friends, tx)
-    tx.guard_rule("units are reserved along a path from the sender", along_friendships)
+    kept_along_friendships =
+      tx.keeps_rule("units are reserved along a path from the sender", along_friendships)
+    proved require kept_along_friendships
 
     freed_rightly = trust.is_freed_rightly(before.trust, tx, sender => {
       conversations.is_open(Pair.of(tx.user_id, sender))
         and not conversations.has_reported(tx.user_id, sender)
     })
 
-    tx.guard_rule("only acceptance frees units early, and not under a report", freed_rightly)
+    kept_freed_rightly =
+      tx.keeps_rule("only acceptance frees units early, and not under a report", freed_rightly)
+    proved require kept_freed_rightly
 
     is_backed = conversations.all_changed(before.conversations, pair => after.is_backed(pair))
       and trust.all_changed(before.trust, pair => after.is_backed(pair))
     tx.guard_rule("a stranger's message is in an inbox only while it holds units", is_backed)
+
+    if not tx.skips_proof {
+      proved require if before.is_all_backed() { after.is_all_backed() }
+      proved require if before.is_all_backed() { is_backed }
+    }
   }
 }
 
 fn State.is_backed(self, pair: Pair) -> Bool {
   not @conversations.is_admitted(pair) or @trust.is_reserved_for(pair)
 }
+
+// `is_backed`, of every conversation. A new server starts out like this, and every change keeps it.
+pub spec fn State.is_all_backed(self) -> Bool {
+  every pair: Pair {
+    if @conversations.admits(pair) { @trust.reserves_for(pair) }
+  }
+}
+
+pub proof fn new_state_is_all_backed() { claim State {}.is_all_backed() }

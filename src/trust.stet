@@ -26,6 +26,9 @@ fn Reservation.recipient(self) -> Str { @path[@path.size - 1] }
 
 // Returns the friendships that a path crosses.
 pub fn hops(path: TrustPath) -> List<Pair> {
+  claim result.size == path.size - 1
+  claim every at, hop in result { hop == Pair.of(path[at], path[at + 1]) }
+
   List.filled_by(path.size - 1, at => Pair.of(path[at], path[at + 1]))
 }
 
@@ -33,6 +36,10 @@ data ReservationIndexes { friendship: store.Index<Pair>, ends: store.Due }
 
 ReservationIndexes is store.Indexes<Pair, Reservation> {
   fn add_keys(edit self, _ends: Pair, reservation: Reservation) {
+    claim every pair: Pair {
+      @friendship.has(pair) == ((old @friendship).has(pair) or hops(reservation.path).has(pair))
+    }
+
     for hop in hops(reservation.path) { @friendship.add(hop) }
     @ends.add(reservation.ends_at)
   }
@@ -99,7 +106,8 @@ pub fn Trust.reserve(edit self, tx: Tx, friends: Friends, recipient: Str, path: 
 // Frees the units of a message from `sender` to `recipient`, if it holds any.
 pub fn Trust.release(edit self, sender: Str, recipient: Str) {
   ends = Pair.of(sender, recipient)
-  if @reservations.get(ends) is some(reservation) and reservation.recipient() == recipient {
+  reservation = @reservations.get(ends) else return
+  if reservation.sender() == sender and reservation.recipient() == recipient {
     @reservations.remove(ends)
   }
 }
@@ -148,3 +156,6 @@ pub fn Trust.is_freed_rightly(self, before: Trust, tx: Tx, has_accepted: fn(Str)
 pub fn Trust.all_changed(self, before: Trust, rule: fn(Pair) -> Bool) -> Bool {
   @reservations.all_changes(before.reservations, (ends, _, _) => rule(ends))
 }
+
+// `is_reserved_for`, for claims.
+pub spec fn Trust.reserves_for(self, ends: Pair) -> Bool { @reservations.row(ends) is not none }
