@@ -167,7 +167,7 @@ test "each friendship carries what the model says, and never more than three" (
     for one in 0..member_count {
       for other in 0..one {
         load = world.model.load(one, other)
-        expect load <= 3 and world.state.trust.load(Pair.of("{one}", "{other}")) == load
+        expect load <= 3 and world.state.trust.carried_by(Pair.of("{one}", "{other}")).size == load
       }
     }
   }

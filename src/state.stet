@@ -44,10 +44,8 @@ pub State is saved_state.Stored {
     kept_true_reports = tx.keeps_rule("nobody makes or withdraws another's report", true_reports)
     proved require kept_true_reports
 
-    within_capacity = trust.is_within_capacity(before.trust)
-    kept_within_capacity =
-      tx.keeps_rule("no friendship carries more than its capacity", within_capacity)
-    proved require kept_within_capacity
+    is_counted = trust.is_counted(before.trust)
+    tx.guard_rule("every reservation counts toward capacity", is_counted)
 
     along_friendships = trust.follows_friendships(before.trust, friends, tx)
     kept_along_friendships =
@@ -67,9 +65,10 @@ pub State is saved_state.Stored {
       and trust.all_changed(before.trust, pair => after.is_backed(pair))
     tx.guard_rule("a stranger's message is in an inbox only while it holds units", is_backed)
 
+    // The two rules that are only guarded are proved in a stronger form, of all the rows at once.
     if not tx.skips_proof {
       proved require if before.is_all_backed() { after.is_all_backed() }
-      proved require if before.is_all_backed() { is_backed }
+      proved require if before.trust.is_valid() { trust.is_valid() }
     }
   }
 }
@@ -85,4 +84,4 @@ pub spec fn State.is_all_backed(self) -> Bool {
   }
 }
 
-pub proof fn new_state_is_all_backed() { claim State {}.is_all_backed() }
+pub proof fn new_state_is_valid() { claim State {}.is_all_backed() and State {}.trust.is_valid() }

@@ -32,22 +32,20 @@ pub fn hops(path: TrustPath) -> List<Pair> {
   List.filled_by(path.size - 1, at => Pair.of(path[at], path[at + 1]))
 }
 
-data ReservationIndexes { friendship: store.Index<Pair>, ends: store.Due }
+data ReservationIndexes { ends: store.Due }
 
 ReservationIndexes is store.Indexes<Pair, Reservation> {
-  fn add_keys(edit self, _ends: Pair, reservation: Reservation) {
-    claim every pair: Pair {
-      @friendship.has(pair) == ((old @friendship).has(pair) or hops(reservation.path).has(pair))
-    }
-
-    for hop in hops(reservation.path) { @friendship.add(hop) }
-    @ends.add(reservation.ends_at)
-  }
+  fn add_keys(edit self, _ends: Pair, reservation: Reservation) { @ends.add(reservation.ends_at) }
 }
+
+// The keys of the reservations that one friendship carries. A row with too many can't be made.
+data Carried { holders: List<Pair> } where holders.size <= capacity
 
 pub type Trust {
   // By the two ends of the path, which is the key of their conversation too.
   reservations: store.Table<Pair, Reservation, store.InMemory, ReservationIndexes> = store.Table(),
+  // By friendship. One that carries nothing has no row.
+  carried: store.Table<Pair, Carried> = store.Table(),
 }
 
 pub Trust is store.Tables
@@ -56,17 +54,12 @@ pub fn Trust.new() -> Trust { Trust {} }
 
 pub fn Trust.is_reserved_for(self, ends: Pair) -> Bool { @reservations.has(ends) }
 
-// Returns how many reservations a friendship carries.
-pub fn Trust.load(self, friendship: Pair) -> Int {
-  @reservations.count_by(it => it.friendship, friendship)
-}
-
 // Returns the ends of each reservation that a friendship carries.
 pub fn Trust.carried_by(self, friendship: Pair) -> List<Pair> {
-  @reservations.all_with_key(it => it.friendship, friendship).keys()
+  @carried.get(friendship)?.holders else []
 }
 
-pub fn Trust.has_room(self, friendship: Pair) -> Bool { @load(friendship) < capacity }
+pub fn Trust.has_room(self, friendship: Pair) -> Bool { @carried_by(friendship).size < capacity }
 
 // `no_path` has the full friendships on a shortest path, which are none if there's no path at all.
 pub type Search = free(TrustPath) | no_path(bottlenecks: List<Pair>)
@@ -92,6 +85,8 @@ pub fn Trust.search(self, friends: Friends, sender: Str, recipient: Str) -> Sear
 // Reserves a unit on each friendship of the path. Returns false, and reserves none, unless it's a
 // path of friendships from the sender to `recipient` that all have room.
 pub fn Trust.reserve(edit self, tx: Tx, friends: Friends, recipient: Str, path: TrustPath) -> Bool {
+  claim if (old self).is_valid() { @is_valid() }
+
   sender = tx.user_id
   reservation = Reservation { path, ends_at: tx.now + hold_time }
   if reservation.sender() != sender or reservation.recipient() != recipient { return false }
@@ -99,8 +94,43 @@ pub fn Trust.reserve(edit self, tx: Tx, friends: Friends, recipient: Str, path: 
     return false
   }
 
-  @reservations.insert(Pair.of(sender, recipient), reservation)
+  ends = Pair.of(sender, recipient)
+  @reservations.insert(ends, reservation)
+  for done, hop in hops(path) {
+    invariant @keeps_places(old self, except: none)
+    invariant every at in 0..done { @holders(Pair.of(path[at], path[at + 1])).has(ends) }
+
+    @take_place(hop, ends)
+  }
+
   true
+}
+
+fn Trust.take_place(edit self, friendship: Pair, ends: Pair) {
+  holders = @carried_by(friendship)
+  if not holders.has(ends) {
+    @carried.put(friendship, Carried { holders: holders + [ends] })
+  }
+}
+
+fn Trust.give_up_place(edit self, friendship: Pair, ends: Pair) {
+  holders = @carried_by(friendship).filter(holder => holder != ends)
+  if holders.is_empty() {
+    @carried.remove(friendship)
+  } else {
+    @carried.put(friendship, Carried { holders })
+  }
+}
+
+fn Trust.free(edit self, ends: Pair, path: TrustPath) {
+  claim if (old self).is_valid() { @is_valid() }
+
+  @reservations.remove(ends)
+  for hop in hops(path) {
+    invariant @keeps_places(old self, except: ends)
+
+    @give_up_place(hop, ends)
+  }
 }
 
 // Frees the units of a message from `sender` to `recipient`, if it holds any.
@@ -108,7 +138,7 @@ pub fn Trust.release(edit self, sender: Str, recipient: Str) {
   ends = Pair.of(sender, recipient)
   reservation = @reservations.get(ends) else return
   if reservation.sender() == sender and reservation.recipient() == recipient {
-    @reservations.remove(ends)
+    @free(ends, reservation.path)
   }
 }
 
@@ -116,18 +146,27 @@ pub fn Trust.end_times(self) -> store.Times<Pair> { @reservations.times(it => it
 
 // Frees a reservation if its time is up, and returns whether it did.
 pub fn Trust.expire(edit self, now: Moment, ends: Pair) -> Bool {
-  is_due = @reservations.get(ends) is some(reservation) and reservation.ends_at <= now
-  if is_due { @reservations.remove(ends) }
+  reservation = @reservations.get(ends) else return false
+  is_due = reservation.ends_at <= now
+  if is_due { @free(ends, reservation.path) }
   is_due
 }
 
 // ## Rules
 
-pub fn Trust.is_within_capacity(self, before: Trust) -> Bool {
-  @reservations.all_changes(before.reservations, (_, _, new_row) => {
+// Every reservation takes up one of the places on each friendship of its path, until it's freed.
+pub fn Trust.is_counted(self, before: Trust) -> Bool {
+  takes_places = @reservations.all_changes(before.reservations, (ends, _, new_row) => {
     reservation = new_row else return true
-    hops(reservation.path).all(hop => @load(hop) <= capacity)
+    hops(reservation.path).all(hop => @carried_by(hop).has(ends))
   })
+
+  keeps_places = @carried.all_changes(before.carried, (friendship, _, _) => {
+    before.carried_by(friendship)
+      .all(ends => @carried_by(friendship).has(ends) or not @is_reserved_for(ends))
+  })
+
+  takes_places and keeps_places
 }
 
 // A reservation is made by its sender, along friendships that lead to its recipient. It's made
@@ -157,5 +196,38 @@ pub fn Trust.all_changed(self, before: Trust, rule: fn(Pair) -> Bool) -> Bool {
   @reservations.all_changes(before.reservations, (ends, _, _) => rule(ends))
 }
 
+// ## For proofs
+
 // `is_reserved_for`, for claims.
 pub spec fn Trust.reserves_for(self, ends: Pair) -> Bool { @reservations.row(ends) is not none }
+
+// `carried_by`, for claims.
+pub spec fn Trust.holders(self, friendship: Pair) -> [Pair] {
+  claim result.size <= capacity
+
+  if @carried.row(friendship) is some(row) { row.holders } else { [] }
+}
+
+spec fn Trust.keeps_places(self, before: Trust, except: Pair?) -> Bool {
+  every friendship: Pair {
+    every ends in before.holders(friendship) {
+      some(ends) == except or @holders(friendship).has(ends)
+    }
+  }
+}
+
+// The path of the reservation between two members, which is empty if they have none.
+pub spec fn Trust.path_between(self, ends: Pair) -> [Text] {
+  if @reservations.row(ends) is some(row) { row.path } else { [] }
+}
+
+// Each reservation is kept under its two ends, and has a place on every friendship of its path.
+pub spec fn Trust.is_valid(self) -> Bool {
+  every ends: Pair {
+    if @reservations.row(ends) is some(row) {
+      ends == Pair.of(row.sender(), row.recipient()) and every at in 0..row.path.size - 1 {
+        @holders(Pair.of(row.path[at], row.path[at + 1])).has(ends)
+      }
+    }
+  }
+}

@@ -24,13 +24,25 @@ fn Trust.force(edit self, path: TrustPath) {
   })
 }
 
-test "the rule refuses a fourth reservation on a friendship" {
+test "a fourth reservation on a friendship is refused, and so is one that isn't counted" {
   var trust = Trust()
   for name in ["a", "b", "c", "d"] {
     before = copy trust
-    trust.force(["mal", "hub", name])
-    expect trust.is_within_capacity(before) == (name != "d")
+    expect trust.reserve(by("mal"), star(), name, ["mal", "hub", name]) == (name != "d")
+    expect trust.is_counted(before)
   }
+
+  full = copy trust
+  trust.force(["mal", "hub", "d"])
+  expect not trust.is_counted(full)
+}
+
+test "the rule refuses to take a reservation's place away" {
+  var before = Trust()
+  expect before.reserve(by("mal"), star(), "a", ["mal", "hub", "a"])
+  var after = copy before
+  after.give_up_place(Pair.of("mal", "hub"), Pair.of("mal", "a"))
+  expect not after.is_counted(before)
 }
 
 test "the rule refuses a path that isn't the sender's, or that skips a friendship" {
