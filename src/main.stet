@@ -13,6 +13,7 @@ import server/members
 import server/saved_state
 import server/saved_state_disk
 import ./accounts
+import ./bounds
 import ./friend_routes
 import ./message_routes
 import ./moderation
