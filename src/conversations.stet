@@ -28,6 +28,11 @@ fn Conversation.is_reported_by(self, member: Str) -> Bool { @reporters.has(membe
 pub type Folder = inbox | requests | sent | spam
 
 fn Conversation.folder_for(self, member: Str) -> Folder {
+  // No unanswered message gets into an inbox by any other way than being admitted.
+  claim if result is :inbox {
+    @stage is :open or (@stage is :admitted and member != @starter)
+  }
+
   folder_of(@is_reported_by(member), @stage, @starter == member)
 }
 
@@ -210,3 +215,19 @@ fn keeps_report(old_row: Conversation?, row: Conversation, reporter: Str, member
 
 // `is_admitted`, for claims.
 pub spec fn Conversations.admits(self, pair: Pair) -> Bool { @rows.row(pair)?.stage == :admitted }
+
+// A member's folder and summary are the same whatever the other has reported. For a first message's
+// sender, they're also the same whether or not it was admitted.
+pub proof fn view_hides_reports_and_admission(
+  one: Conversation,
+  twin: Conversation,
+  member: Str,
+  other: Str,
+) {
+  require twin == Conversation { ..one, stage: twin.stage, reporters: twin.reporters }
+  require twin.reporters.has(member) == one.reporters.has(member)
+  require twin.stage == one.stage
+    or (member == one.starter and one.stage != :open and twin.stage != :open)
+  claim one.folder_for(member) == twin.folder_for(member)
+  claim one.summary(other) == twin.summary(other)
+}
