@@ -203,15 +203,23 @@ pub fn Conversations.waits_for_acceptance(
 // A report is made or withdrawn only by the member whose report it is.
 pub fn Conversations.has_true_reports(self, before: Conversations, member: Str) -> Bool {
   @rows.all_changes(before.rows, (pair, old_row, new_row) => {
-    row = new_row else return true
-    keeps_report(old_row, row, pair.low, member) and keeps_report(old_row, row, pair.high, member)
+    keeps_report(old_row, new_row, pair.low, member)
+      and keeps_report(old_row, new_row, pair.high, member)
   })
 }
 
-fn keeps_report(old_row: Conversation?, row: Conversation, reporter: Str, member: Str) -> Bool {
+fn keeps_report(
+  old_row: Conversation?,
+  new_row: Conversation?,
+  reporter: Str,
+  member: Str,
+) -> Bool {
   had_reported = old_row is some(earlier) and earlier.is_reported_by(reporter)
-  reporter == member or row.is_reported_by(reporter) == had_reported
+  has_reported = new_row is some(later) and later.is_reported_by(reporter)
+  reporter == member or has_reported == had_reported
 }
+
+// ## For proofs
 
 // `is_admitted`, for claims.
 pub spec fn Conversations.admits(self, pair: Pair) -> Bool { @rows.row(pair)?.stage == :admitted }

@@ -46,3 +46,11 @@ test "the rule lets nobody else make or withdraw a member's report" {
   member = each("ann", "bo", "cy", "")
   expect after.has_true_reports(before, member) == (member == "bo")
 }
+
+test "the rule refuses to lose another's report by removing the conversation" {
+  var before = unanswered()
+  before.set_reported(by("bo"), "ann", true)
+  var after = copy before
+  after.rows.remove(ann_and_bo)
+  expect not after.has_true_reports(before, "ann")
+}
