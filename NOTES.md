@@ -25,3 +25,24 @@
 5. A sender is never told the path, the folder, or that I reported them.
 6. Nobody becomes my friend unless we both ask.
 7. Only the two of us can read our conversation, and nobody can write in my name.
+
+## Other rules
+- Friends write to each other without using trust, and an open conversation stays open if the
+  friendship ends.
+- A path may be of any length. The shortest one that has room is used.
+- A first message that's still unanswered after 90 days moves from the inbox to requests, where it
+  can still be accepted.
+- A sender finds their unanswered first message in `sent`. A second one gets 409 `not_accepted`.
+- If a waiting sender and their recipient become friends, the sender can write again. The first
+  message's units stay reserved until the recipient accepts or answers, or the 90 days end.
+- A report moves the conversation to the reporter's `spam`, where later messages still arrive. They
+  get 409 `reported_by_you` if they accept or write before withdrawing it.
+- Either member can report an open conversation. That ties up no more units.
+- When no path has room, each full friendship on the shortest path is counted as having held the
+  message back. Moderators see that count, and how many of its units are reserved and reported. A
+  friendship drops off their list after 30 days of holding nothing back.
+- Moderators can't send messages, since those counts would show them their own paths and reports.
+  They shouldn't have a second account either, which the server can't check.
+- A member can have 5,000 friends and 1,000 unanswered friend requests of their own, and can send
+  600 messages an hour.
+- Names are public, and can't contain @.
