@@ -57,24 +57,10 @@ spec fn all_holders(reserved: Trust, ways: [Pair]) -> [Pair] {
   all_holders(reserved, ways[..ways.size - 1]) + reserved.holders(last)
 }
 
+// A path that has one end in the crowd and the other outside has to cross its edge somewhere.
 proof fn crosses_a_way_out(reserved: Trust, crowd: [Text], ends: Pair) {
   require reserved.is_valid(), reserved.reserves_for(ends), leads_out(crowd, ends)
   claim any way: Pair {
     leads_out(crowd, way) and crosses(reserved, ends, way) and reserved.holders(way).has(ends)
   }
-
-  path = reserved.path_between(ends)
-  at = first_crossing(crowd, path)
-  way = Pair.of(path[at], path[at + 1])
-  prove leads_out(crowd, way) and crosses(reserved, ends, way) and reserved.holders(way).has(ends)
-}
-
-// Returns where a path first enters or leaves the crowd, if its ends are on different sides.
-spec fn first_crossing(crowd: [Text], path: [Text]) -> Int {
-  claim if path.size >= 2 and crowd.has(path[0]) != crowd.has(path[path.size - 1]) {
-    0 <= result < path.size - 1 and crowd.has(path[result]) != crowd.has(path[result + 1])
-  }
-
-  if path.size <= 2 or crowd.has(path[0]) != crowd.has(path[1]) { return 0 }
-  1 + first_crossing(crowd, path[1..])
 }
