@@ -1,6 +1,6 @@
 // What a sender can learn. `two_worlds` plays a scene with a secret and without it, and fails if an
 // outsider is sent one different byte.
-import server/scenarios { TestClient, day, move_clock, wait }
+import server/scenarios { Reply, TestClient, day, move_clock, wait }
 import server/two_worlds
 import ./scenes {
   accept_from, befriend, folder, friends_of, log_in, report, sign_up, used_up_town, with_server,
@@ -79,5 +79,77 @@ test "a sender can't tell which path was used, or whether there was one" with sc
     expect write_to(mal, "ann").status() == 201
     try_every_write(mal, "ann")
     worlds.also_get(["/conversations?folder=sent", "/conversations?folder=requests"])
+  })
+}
+
+// Reads all that Mal can of their conversations, one item to a page, so that the cursors and the
+// order are compared too.
+fn read_everything(mal: TestClient) {
+  for name in ["inbox", "requests", "sent", "spam"] {
+    var cursor = ""
+    loop {
+      page = mal.get("/conversations?folder={name}&limit=1&from={cursor}")
+      if page.int_at("conversations.size") == 0 { break }
+      _ = mal.get("/conversations/{page.text_at("conversations.0.name")}/messages")
+      if page.json_at("next") == "null" { break }
+      cursor = page.text_at("next")
+    }
+  }
+}
+
+// Takes three units from each friendship on the way from `sender` to the recipients.
+fn write_to_three(sender: TestClient, names: [Str; 3]) -> Reply {
+  for name in names[..2] { _ = write_to(sender, name) }
+  write_to(sender, names[2])
+}
+
+test "a sender can't tell that their path was full" with scenarios {
+  set_time_limit(5m)
+  (is_own_friendship, has_detour) = each((true, false), (false, false), (false, true))
+  two_worlds.run(with_server, worlds => {
+    hub = sign_up("hub")
+    [mal, ann] = friends_of(hub, ["mal", "ann"]) else panic("there are two")
+    _ = friends_of(hub, ["n0", "n1", "n2"])
+    if has_detour { befriend(friends_of(hub, ["side"])[0], ann) }
+
+    // The filler's messages use up either the first friendship of Mal's path, or the last.
+    filler = friends_of(if is_own_friendship { mal } else { ann }, ["filler"])[0]
+    _ = worlds.secretly(owner: filler, outsiders: [mal], () => {
+      write_to_three(filler, ["n0", "n1", "n2"])
+    })
+
+    expect write_to(mal, "ann").status() == 201
+    read_everything(mal)
+    try_every_write(mal, "ann")
+  })
+}
+
+test "a sender can't tell on day 90 that their message had been admitted or reported"
+    with scenarios {
+  set_time_limit(5m)
+  is_reported = each(false, true)
+  two_worlds.run(with_server, worlds => {
+    (hub, ann) = (sign_up("hub"), sign_up("ann"))
+    mal = friends_of(hub, ["mal"])[0]
+    for name in ["earlier", "later"] { _ = sign_up(name) }
+    _ = hub.put("/friends/ann", "")
+    _ = write_to(mal, "earlier")
+
+    // With the secret, the message is admitted.
+    _ = worlds.secretly(owner: ann, outsiders: [mal], () => ann.put("/friends/hub", ""))
+    for name in ["ann", "later"] { expect write_to(mal, name).status() == 201 }
+    if is_reported {
+      _ = worlds.secretly(owner: ann, outsiders: [mal], () => report(ann, "mal"))
+    }
+
+    read_everything(mal)
+
+    // Their sessions end too, so from here on they're new clients.
+    move_clock(day * 90)
+    wait(5s)
+    (ann_again, mal_again) = (log_in("ann"), log_in("mal"))
+    read_everything(mal_again)
+    _ = worlds.secretly(owner: ann_again, outsiders: [mal_again], () => report(ann_again, "mal"))
+    try_every_write(mal_again, "ann")
   })
 }
