@@ -21,10 +21,13 @@
    of a path from them to me. So more accounts behind the same friendships get no more through.
 3. Only my answer frees those units early, and nothing does while I have it reported. Ending a
    friendship doesn't.
-4. A stranger gets one message to me until I accept it.
-5. A sender is never told the path, the folder, or that I reported them.
+4. A stranger gets one message to me until I accept it. Whoever began a conversation stays its
+   starter, so they can never accept it themselves.
+5. A sender is never told the path, the folder, or that I reported them. Only a new message moves
+   the count or the time that they see.
 6. Nobody becomes my friend unless we both ask.
 7. Only the two of us can read our conversation, and nobody can write in my name.
+8. An open conversation stays open, and a request only reaches my inbox once it's open.
 
 ## Other rules
 - Friends write to each other without using trust, and an open conversation stays open if the

@@ -176,6 +176,40 @@ pub fn Conversations.has_true_authors(self, before: Conversations, member: Str) 
   })
 }
 
+// A conversation's starter is whichever of its two members began it, and is never replaced, even
+// by removing the conversation.
+pub fn Conversations.has_true_starters(self, before: Conversations, member: Str) -> Bool {
+  @rows.all_changes(before.rows, (pair, old_row, new_row) => {
+    match old_row {
+      some(earlier) => new_row?.starter == earlier.starter
+      none => pair.has(member) and new_row?.starter == member
+    }
+  })
+}
+
+// Both members see a conversation's count and time, so nothing but a new message may move them.
+// Otherwise a report, or the end of the 90 days, could show there.
+pub fn Conversations.follows_messages(self, before: Conversations, now: Moment) -> Bool {
+  @rows.all_changes(before.rows, (pair, old_row, new_row) => {
+    row = new_row else return true
+    if old_row?.message_count == row.message_count { return old_row?.last_at == row.last_at }
+
+    row.message_count == (old_row?.message_count else 0) + 1
+      and row.last_at == now
+      and @messages.get((pair, row.message_count))?.sent_at == now
+  })
+}
+
+// An open conversation stays open, and a message is admitted when it's sent or never.
+pub fn Conversations.has_stages_in_order(self, before: Conversations) -> Bool {
+  @rows.all_changes(before.rows, (_, old_row, new_row) => {
+    match (old_row?.stage, new_row?.stage) {
+      (some(:open), some(:admitted | :requested)) | (some(:requested), some(:admitted)) => false
+      else => true
+    }
+  })
+}
+
 // Only the first message can be sent before a conversation is open. It's opened by its recipient,
 // or by either of two friends.
 pub fn Conversations.waits_for_acceptance(

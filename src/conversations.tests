@@ -22,6 +22,56 @@ test "the rule refuses a message that's forged, edited or in someone else's conv
   expect after.has_true_authors(before, member) == ((member, author, number) == ("bo", "bo", 2))
 }
 
+test "the rule refuses a conversation that's begun in another's name, or between others" {
+  (member, starter) = each(("ann", "ann"), ("ann", "bo"), ("cy", "cy"), ("cy", "ann"), ("", "ann"))
+  var after = Conversations()
+  conversation = Conversation { starter, stage: :requested, message_count: 1, last_at: now }
+  after.rows.put(ann_and_bo, conversation)
+  expect after.has_true_starters(Conversations(), member) == ((member, starter) == ("ann", "ann"))
+}
+
+test "the rule refuses to replace a conversation's starter, or to remove them with it" {
+  before = unanswered()
+  var after = copy before
+  if each(true, false) {
+    _ = after.rows.update(ann_and_bo, conversation => { conversation.starter = "bo" })
+  } else {
+    after.rows.remove(ann_and_bo)
+  }
+
+  expect not after.has_true_starters(before, each("ann", "bo", ""))
+}
+
+test "the rule lets only a new message move a conversation's count or time" {
+  before = unanswered()
+  later = now + 1s
+  has_message = each(true, false)
+  (message_count, last_at) = (each(1, 2, 3), each(now, later))
+  var after = copy before
+  _ = after.rows.update(ann_and_bo, conversation => {
+    conversation.message_count = message_count
+    conversation.last_at = last_at
+  })
+
+  if has_message {
+    after.messages.put((ann_and_bo, 2), Message { author: "bo", text: "hi", sent_at: later })
+  }
+
+  is_unmoved = (message_count, last_at) == (1, now)
+  is_written_in = has_message and (message_count, last_at) == (2, later)
+  expect after.follows_messages(before, later) == (is_unmoved or is_written_in)
+}
+
+test "the rule refuses to close a conversation, or to admit a request" {
+  (from, to) = (each(Stage.all), each(Stage.all))
+  var before = Conversations()
+  before.start(by("ann"), "bo", from)
+  var after = copy before
+  _ = after.rows.update(ann_and_bo, conversation => { conversation.stage = to })
+  is_allowed = from == to or to is :open or (from is :admitted and to is :requested)
+  expect after.has_stages_in_order(before) == is_allowed
+}
+
 test "the rule refuses a stranger's second message" {
   before = unanswered()
   var after = copy before

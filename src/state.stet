@@ -36,6 +36,19 @@ pub State is saved_state.Stored {
     kept_true_authors = tx.keeps_rule("nobody writes in another's name", true_authors)
     proved require kept_true_authors
 
+    true_starters = conversations.has_true_starters(before.conversations, tx.user_id)
+    kept_true_starters = tx.keeps_rule("a conversation's starter is who began it", true_starters)
+    proved require kept_true_starters
+
+    follows_messages = conversations.follows_messages(before.conversations, tx.now)
+    kept_follows_messages =
+      tx.keeps_rule("only a message moves a conversation's count or time", follows_messages)
+    proved require kept_follows_messages
+
+    in_order = conversations.has_stages_in_order(before.conversations)
+    kept_in_order = tx.keeps_rule("a conversation is never closed, or admitted late", in_order)
+    proved require kept_in_order
+
     one_message = conversations.waits_for_acceptance(before.conversations, friends, tx.user_id)
     kept_one_message = tx.keeps_rule("a stranger gets one message until it's accepted", one_message)
     proved require kept_one_message

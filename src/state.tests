@@ -1,4 +1,5 @@
 // These break the rules that span the State's parts on purpose, since the routes never do.
+import ./conversations { Stage }
 
 const now = Moment.epoch()
 
@@ -23,26 +24,29 @@ fn strangers() -> State {
   state
 }
 
+fn State.start_with_ann(edit self, tx: Tx, stage: Stage) {
+  @conversations.start(tx, "ann", stage)
+  _ = @conversations.add_message(tx, "ann", "hello")
+}
+
 // Mal's first message is in Ann's inbox.
 fn admitted() -> State {
   var state = strangers()
   expect state.trust.reserve(by("mal"), state.friends, "ann", ["mal", "hub", "ann"])
-  state.conversations.start(by("mal"), "ann", :admitted)
+  state.start_with_ann(by("mal"), :admitted)
   state
 }
 
 test "a message can't be put or left in an inbox without its units" {
-  expect is_allowed(
-    strangers(),
-    "mal",
-    (state, tx) => state.conversations.start(tx, "ann", :requested),
-  )
-  expect not is_allowed(
-    strangers(),
-    "mal",
-    (state, tx) => state.conversations.start(tx, "ann", :admitted),
-  )
+  expect is_allowed(strangers(), "mal", (state, tx) => state.start_with_ann(tx, :requested))
+  expect not is_allowed(strangers(), "mal", (state, tx) => state.start_with_ann(tx, :admitted))
   expect not is_allowed(admitted(), "ann", (state, _) => state.trust.release("mal", "ann"))
+}
+
+test "a conversation can't be started without a message" {
+  expect not is_allowed(strangers(), "mal", (state, tx) => {
+    state.conversations.start(tx, "ann", :requested)
+  })
 }
 
 test "a reported message's units can't be freed, even by its recipient" {
