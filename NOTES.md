@@ -19,8 +19,8 @@
 1. None of my friendships ever carries more reservations than its capacity.
 2. A stranger's unanswered message is in my inbox only while it holds a unit on every friendship
    of a path from them to me. So more accounts behind the same friendships get no more through.
-3. Only my answer frees those units early, and nothing does while I have it reported. Ending a
-   friendship doesn't.
+3. My acceptance or answer frees those units. Nothing else frees them early, and nothing does while
+   I have it reported. Ending a friendship doesn't. No unit stays tied up without a reservation.
 4. A stranger gets one message to me until I accept it. Whoever began a conversation stays its
    starter, so they can never accept it themselves.
 5. A sender is never told the path, the folder, or that I reported them. Only a new message moves

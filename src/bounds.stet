@@ -4,17 +4,11 @@ import ./pair { Pair }
 import ./state { State }
 import ./trust { Trust }
 
-// Whether the path of the reservation between `ends` crosses a friendship, in either direction.
-spec fn crosses(reserved: Trust, ends: Pair, friendship: Pair) -> Bool {
-  path = reserved.path_between(ends)
-  any at in 0..path.size - 1 { Pair.of(path[at], path[at + 1]) == friendship }
-}
-
 // No friendship carries more than three reservations.
 pub proof fn friendship_is_bounded(reserved: Trust, friendship: Pair, carried: [Pair]) {
   require reserved.is_valid()
   require carried.all_distinct(ends => ends)
-  require every ends in carried { crosses(reserved, ends, friendship) }
+  require every ends in carried { reserved.crosses(ends, friendship) }
   claim carried.size <= 3
 
   pigeonhole(carried, ends => ends, reserved.holders(friendship))
@@ -32,7 +26,7 @@ pub proof fn crowd_is_bounded(state: State, crowd: [Text], ways_out: [Pair], wai
   require every ends in waiting { leads_out(crowd, ends) and state.conversations.admits(ends) }
   require every ends in waiting {
     every way: Pair {
-      if leads_out(crowd, way) and crosses(state.trust, ends, way) { ways_out.has(way) }
+      if leads_out(crowd, way) and state.trust.crosses(ends, way) { ways_out.has(way) }
     }
   }
 
@@ -61,6 +55,6 @@ spec fn all_holders(reserved: Trust, ways: [Pair]) -> [Pair] {
 proof fn crosses_a_way_out(reserved: Trust, crowd: [Text], ends: Pair) {
   require reserved.is_valid(), reserved.reserves_for(ends), leads_out(crowd, ends)
   claim any way: Pair {
-    leads_out(crowd, way) and crosses(reserved, ends, way) and reserved.holders(way).has(ends)
+    leads_out(crowd, way) and reserved.crosses(ends, way) and reserved.holders(way).has(ends)
   }
 }

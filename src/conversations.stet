@@ -169,6 +169,22 @@ pub fn Conversations.all_changed(self, before: Conversations, rule: fn(Pair) -> 
   @rows.all_changes(before.rows, (pair, _, _) => rule(pair))
 }
 
+// Whether `rule` is true of each pair whose conversation `member` has opened or written in, as the
+// one who received its first message.
+pub fn Conversations.all_answered(
+  self,
+  before: Conversations,
+  member: Str,
+  rule: fn(Pair) -> Bool,
+) -> Bool {
+  @rows.all_changes(before.rows, (pair, old_row, new_row) => {
+    row = new_row else return true
+    is_opened = row.stage is :open and old_row?.stage != :open
+    is_written_in = old_row?.message_count != row.message_count
+    row.starter == member or not (is_opened or is_written_in) or rule(pair)
+  })
+}
+
 // A message is added by its author, to a conversation of their own, and is never edited.
 pub fn Conversations.has_true_authors(self, before: Conversations, member: Str) -> Bool {
   @messages.all_changes(before.messages, ((pair, _), old_message, new_message) => {
@@ -257,6 +273,8 @@ fn keeps_report(
 
 // `is_admitted`, for claims.
 pub spec fn Conversations.admits(self, pair: Pair) -> Bool { @rows.row(pair)?.stage == :admitted }
+
+pub spec fn Conversations.starter_of(self, pair: Pair) -> Text? { @rows.row(pair)?.starter }
 
 // A member's folder and summary are the same whatever the other has reported. For a first message's
 // sender, they're also the same whether or not it was admitted.

@@ -24,6 +24,10 @@ pub data StalePlan {}
 
 // Returns the message's number in its conversation.
 pub fn send(edit state: State, tx: Tx, recipient: Str, text: MessageText, plan: Search?) -> Int {
+  claim if can_accept(old state, tx.user_id, recipient) {
+    succeeds and has_accepted(old state, state, Pair.of(tx.user_id, recipient))
+  }
+
   sender = tx.user_id
   if recipient == sender {
     fail error.bad_request("you can't write to yourself", code: "yourself")
@@ -64,6 +68,10 @@ fn admit(edit state: State, tx: Tx, recipient: Str, plan: Search?) -> Stage {
 
 // Accepts `other`'s first message and frees its units. It's harmless to do that twice.
 pub fn accept(edit state: State, tx: Tx, other: Str) {
+  claim if can_accept(old state, tx.user_id, other) {
+    succeeds and has_accepted(old state, state, Pair.of(tx.user_id, other))
+  }
+
   pair = Pair.of(tx.user_id, other)
   if not state.conversations.has(pair) { fail error.not_found() }
   refuse_if_reported(state, tx, other)
@@ -79,6 +87,10 @@ pub fn accept(edit state: State, tx: Tx, other: Str) {
 // Frees the units of a message that was never accepted. It then leaves the inbox, so that the same
 // units never stand behind two messages there.
 pub fn expire(edit state: State, edit tx: Tx, pair: Pair) {
+  claim if (old state).trust.end_of(pair) is some(end) and end <= (old tx).now {
+    state.trust.has_freed((old state).trust, pair) and not state.conversations.admits(pair)
+  }
+
   if state.trust.expire(tx.now, pair) { state.conversations.demote(pair) }
 }
 
@@ -91,4 +103,19 @@ fn refuse_if_reported(state: State, tx: Tx, other: Str) {
 
 fn not_accepted() -> error.Error {
   error.conflict("they haven't accepted your first message", code: "not_accepted")
+}
+
+// ## For proofs
+
+// `other` began their conversation, and `member` doesn't have it reported.
+spec fn can_accept(state: State, member: Str, other: Str) -> Bool {
+  state.is_valid()
+    and member != other
+    and state.conversations.starter_of(Pair.of(member, other)) == other
+    and not state.conversations.has_reported(member, other)
+}
+
+// The conversation is open, and any units that it held are free.
+spec fn has_accepted(before: State, after: State, pair: Pair) -> Bool {
+  after.conversations.is_open(pair) and after.trust.has_freed(before.trust, pair)
 }

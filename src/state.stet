@@ -74,14 +74,23 @@ pub State is saved_state.Stored {
       tx.keeps_rule("only acceptance frees units early, and not under a report", freed_rightly)
     proved require kept_freed_rightly
 
+    answers_free = conversations.all_answered(before.conversations, tx.user_id, pair => {
+      not trust.is_reserved_for(pair)
+    })
+
+    tx.guard_rule("accepting or answering a message frees its units", answers_free)
+
     is_backed = conversations.all_changed(before.conversations, pair => after.is_backed(pair))
       and trust.all_changed(before.trust, pair => after.is_backed(pair))
     tx.guard_rule("a stranger's message is in an inbox only while it holds units", is_backed)
 
-    // The two rules that are only guarded are proved in a stronger form, of all the rows at once.
+    // The three rules that are only guarded are proved here, from facts about all the rows at once.
     if not tx.skips_proof {
       proved require if before.is_all_backed() { after.is_all_backed() }
       proved require if before.trust.is_valid() { trust.is_valid() }
+      proved require if before.trust.wastes_nothing() { trust.wastes_nothing() }
+      proved require if before.is_paid_by_starters() { after.is_paid_by_starters() }
+      proved require if before.is_paid_by_starters() and before.trust.is_valid() { answers_free }
     }
   }
 }
@@ -97,4 +106,18 @@ pub spec fn State.is_all_backed(self) -> Bool {
   }
 }
 
-pub proof fn new_state_is_valid() { claim State {}.is_all_backed() and State {}.trust.is_valid() }
+// Each reservation's path begins with whoever started its conversation.
+pub spec fn State.is_paid_by_starters(self) -> Bool {
+  every pair: Pair {
+    if @trust.reserves_for(pair) {
+      @conversations.starter_of(pair) == @trust.path_between(pair).first()
+    }
+  }
+}
+
+// All that a new server starts out with, and that every change keeps.
+pub spec fn State.is_valid(self) -> Bool {
+  @is_all_backed() and @is_paid_by_starters() and @trust.is_valid() and @trust.wastes_nothing()
+}
+
+pub proof fn new_state_is_valid() { claim State {}.is_valid() }

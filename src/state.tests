@@ -49,6 +49,19 @@ test "a conversation can't be started without a message" {
   })
 }
 
+test "a message can't be accepted or answered without freeing its units" {
+  (is_answer, is_released) = (each(true, false), each(true, false))
+  var before = admitted()
+  if is_answer { before.conversations.open(Pair.of("mal", "ann")) }  // as when they become friends
+  is_saved = is_allowed(before, "ann", (state, tx) => {
+    state.conversations.open(Pair.of("mal", "ann"))
+    if is_answer { _ = state.conversations.add_message(tx, "mal", "hello") }
+    if is_released { state.trust.release("mal", "ann") }
+  })
+
+  expect is_saved == is_released
+}
+
 test "a reported message's units can't be freed, even by its recipient" {
   is_reported = each(true, false)
   var before = admitted()

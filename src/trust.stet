@@ -86,6 +86,7 @@ pub fn Trust.search(self, friends: Friends, sender: Str, recipient: Str) -> Sear
 // path of friendships from the sender to `recipient` that all have room.
 pub fn Trust.reserve(edit self, tx: Tx, friends: Friends, recipient: Str, path: TrustPath) -> Bool {
   claim if (old self).is_valid() { @is_valid() }
+  claim if (old self).wastes_nothing() { @wastes_nothing() }
 
   sender = tx.user_id
   reservation = Reservation { path, ends_at: tx.now + hold_time }
@@ -99,6 +100,7 @@ pub fn Trust.reserve(edit self, tx: Tx, friends: Friends, recipient: Str, path: 
   for done, hop in hops(path) {
     invariant @keeps_places(old self, except: none)
     invariant every at in 0..done { @holders(Pair.of(path[at], path[at + 1])).has(ends) }
+    invariant if (old self).wastes_nothing() { @wastes_nothing() }
 
     @take_place(hop, ends)
   }
@@ -123,11 +125,23 @@ fn Trust.give_up_place(edit self, friendship: Pair, ends: Pair) {
 }
 
 fn Trust.free(edit self, ends: Pair, path: TrustPath) {
+  proved require @path_between(ends) == path
   claim if (old self).is_valid() { @is_valid() }
+  claim if (old self).wastes_nothing() { @wastes_nothing() }
+  claim @has_freed(old self, ends)
 
   @reservations.remove(ends)
-  for hop in hops(path) {
+  for done, hop in hops(path) {
     invariant @keeps_places(old self, except: ends)
+    invariant (old self).keeps_places(self, except: none)
+    invariant every at in 0..done { not @holders(Pair.of(path[at], path[at + 1])).has(ends) }
+    invariant if (old self).is_valid() {
+      every friendship: Pair {
+        @holders(friendship).size < capacity
+          or not (old self).holders(friendship).has(ends)
+          or @holders(friendship).has(ends)
+      }
+    }
 
     @give_up_place(hop, ends)
   }
@@ -219,6 +233,32 @@ spec fn Trust.keeps_places(self, before: Trust, except: Pair?) -> Bool {
 // The path of the reservation between two members, which is empty if they have none.
 pub spec fn Trust.path_between(self, ends: Pair) -> [Text] {
   if @reservations.row(ends) is some(row) { row.path } else { [] }
+}
+
+pub spec fn Trust.end_of(self, ends: Pair) -> Moment? { @reservations.row(ends)?.ends_at }
+
+// Whether the path of the reservation between `ends` crosses a friendship, in either direction.
+pub spec fn Trust.crosses(self, ends: Pair, friendship: Pair) -> Bool {
+  path = @path_between(ends)
+  any at in 0..path.size - 1 { Pair.of(path[at], path[at + 1]) == friendship }
+}
+
+// A place on a friendship is only ever taken up by a reservation that crosses it. So no unit is
+// lost, or stays tied up after its reservation has ended.
+pub spec fn Trust.wastes_nothing(self) -> Bool {
+  every friendship: Pair {
+    every ends in @holders(friendship) { @crosses(ends, friendship) }
+  }
+}
+
+// The reservation between `ends` is gone, and each friendship that it crossed has a unit to spare.
+pub spec fn Trust.has_freed(self, before: Trust, ends: Pair) -> Bool {
+  not @reserves_for(ends)
+    and if before.is_valid() {
+      every friendship: Pair {
+        if before.crosses(ends, friendship) { @holders(friendship).size < capacity }
+      }
+    }
 }
 
 // Each reservation is kept under its two ends, and has a place on every friendship of its path.
