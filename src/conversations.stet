@@ -1,4 +1,6 @@
 // Conversations and their messages. Any two members have at most one conversation.
+part views
+
 import error
 import server/saved_state { Tx }
 import server/store { Page }
@@ -100,8 +102,18 @@ pub fn Conversations.in_folder(
   cursor: Str,
   limit: Int,
 ) -> Page<Summary> {
-  rows = @rows.all_by(it => it.folder).under((member, folder.name)).reversed()
-  rows.page(cursor, limit, (pair, conversation) => conversation.summary(pair.other(member)))
+  @walk(member, folder)
+    .page(cursor, limit, (pair, conversation) => conversation.summary(pair.other(member)))
+}
+
+fn Conversations.walk(
+  self,
+  member: Str,
+  folder: Folder,
+) -> store.Iter<Pair, Conversation, store.InMemory, store.ByIndex<(Text, Text, Moment)>> {
+  from self
+
+  @rows.all_by(it => it.folder).under((member, folder.name)).reversed()
 }
 
 // Returns a page of the messages between the two, newest first, each with its number.
@@ -112,6 +124,15 @@ pub fn Conversations.messages_between(
   cursor: Str,
   limit: Int,
 ) -> Page<(Int, Message)> {
+  // Each is a message between those two, and they're only refused if they have no conversation.
+  claim if succeeds {
+    every (number, message) in result.items {
+      @messages.row((Pair.of(member, other), number)) == message
+    }
+  }
+
+  claim fails == not @has(Pair.of(member, other))
+
   pair = Pair.of(member, other)
   if not @has(pair) { fail error.not_found() }
   @messages.all()
@@ -275,19 +296,3 @@ fn keeps_report(
 pub spec fn Conversations.admits(self, pair: Pair) -> Bool { @rows.row(pair)?.stage == :admitted }
 
 pub spec fn Conversations.starter_of(self, pair: Pair) -> Text? { @rows.row(pair)?.starter }
-
-// A member's folder and summary are the same whatever the other has reported. For a first message's
-// sender, they're also the same whether or not it was admitted.
-pub proof fn view_hides_reports_and_admission(
-  one: Conversation,
-  twin: Conversation,
-  member: Str,
-  other: Str,
-) {
-  require twin == Conversation { ..one, stage: twin.stage, reporters: twin.reporters }
-  require twin.reporters.has(member) == one.reporters.has(member)
-  require twin.stage == one.stage
-    or (member == one.starter and one.stage != :open and twin.stage != :open)
-  claim one.folder_for(member) == twin.folder_for(member)
-  claim one.summary(other) == twin.summary(other)
-}

@@ -14,10 +14,15 @@ import server/saved_state
 import server/saved_state_disk
 import ./accounts
 import ./bounds
+import ./conversations { Conversations }
 import ./friend_routes
 import ./message_routes
 import ./moderation
 import ./state { database }
+
+// Conversations are only read by the two handlers that are proved to read the caller's own.
+claim never uses Conversations.in_folder except [message_routes.list_folder]
+claim never uses Conversations.messages_between except [message_routes.list_messages]
 
 fn add_routes(edit router: http.Router<Text>) {
   accounts.add_routes(edit router)

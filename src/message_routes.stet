@@ -6,7 +6,7 @@ import server/jobs
 import server/rate
 import server/verbs { Verbs }
 import ./accounts { id_of, moderator_role, name_of }
-import ./conversations { Folder, MessageText }
+import ./conversations { Conversations, Folder, MessageText }
 import ./messaging { StalePlan }
 import ./paging { PageSize }
 import ./state { database }
@@ -34,6 +34,8 @@ data FolderView { conversations: List<ConversationView>, next: Text? }
 FolderView is Json { writes_null = true }
 
 fn list_folder(caller: SignedIn<Text>, request: Request, wanted: WantedFolder) -> FolderView {
+  claim before Conversations.in_folder(_, member, _, _, _) { member == caller.id }
+
   page = database.read(request, state => {
     state.conversations.in_folder(caller.id, wanted.folder, wanted.from, wanted.limit)
   })
@@ -55,6 +57,8 @@ data Messages { messages: List<MessageView>, next: Text? }
 Messages is Json { writes_null = true }
 
 fn list_messages(caller: SignedIn<Text>, request: Request, name: Str, wanted: Wanted) -> Messages {
+  claim before Conversations.messages_between(_, member, _, _, _) { member == caller.id }
+
   other = id_of(database.members(), name)
   page = database.read(request, state => {
     state.conversations.messages_between(caller.id, other, wanted.from, wanted.limit)

@@ -1,0 +1,68 @@
+// Proofs about what a member is shown of the conversations. Nothing calls this code.
+part of conversations
+
+// A folder has just the member's own conversations that belong there, with the latest message
+// first. Whatever the cursor, a page shows nothing but their summaries.
+pub fn folder_has_just_own(
+  conversations: Conversations,
+  member: Str,
+  folder: Folder,
+  cursor: Str,
+  limit: Int,
+) -> ProofOnly<Bool> {
+  claim result
+
+  walk = conversations.walk(member, folder)
+  listed = (copy walk).keys()
+  spec rows = conversations.rows
+  prove every pair: Pair {
+    if walk.plan.rows.get(pair) is some(row) { listed.has(pair) and rows.row(pair) == row }
+  }
+
+  prove identical(walk.plan, conversations.walk(member, folder).plan)
+  page = conversations.in_folder(member, folder, cursor, limit)
+  prove every summary in page.items {
+    any pair: Pair {
+      walk.plan.rows.get(pair) is some(row)
+        and pair.has(member)
+        and row.summary(pair.other(member)) == summary
+    }
+  }
+
+  spec has_just_own = every pair: Pair {
+    listed.has(pair) == (pair.has(member) and rows.row(pair)?.folder_for(member) == folder)
+  }
+
+  spec is_latest_first = every at in 1..listed.size {
+    rows.row(listed[at - 1]) is some(later)
+      and rows.row(listed[at]) is some(earlier)
+      and later.last_at >= earlier.last_at
+  }
+
+  spec shows_only_those = every summary in page.items {
+    any pair in listed {
+      pair.has(member) and rows.row(pair)?.summary(pair.other(member)) == summary
+    }
+  }
+
+  prove has_just_own
+  prove is_latest_first
+  prove shows_only_those
+  proof_only(has_just_own and is_latest_first and shows_only_those)
+}
+
+// A member's folder and summary are the same whatever the other has reported. For a first message's
+// sender, they're also the same whether or not it was admitted.
+pub proof fn view_hides_reports_and_admission(
+  one: Conversation,
+  twin: Conversation,
+  member: Str,
+  other: Str,
+) {
+  require twin == Conversation { ..one, stage: twin.stage, reporters: twin.reporters }
+  require twin.reporters.has(member) == one.reporters.has(member)
+  require twin.stage == one.stage
+    or (member == one.starter and one.stage != :open and twin.stage != :open)
+  claim one.folder_for(member) == twin.folder_for(member)
+  claim one.summary(other) == twin.summary(other)
+}
