@@ -296,3 +296,27 @@ fn keeps_report(
 pub spec fn Conversations.admits(self, pair: Pair) -> Bool { @rows.row(pair)?.stage == :admitted }
 
 pub spec fn Conversations.starter_of(self, pair: Pair) -> Text? { @rows.row(pair)?.starter }
+
+pub spec fn Conversations.count_in(self, pair: Pair) -> Int {
+  @rows.row(pair)?.message_count else 0
+}
+
+// This is `before` with one more message between the pair. Only their stage may differ otherwise.
+pub spec fn Conversations.has_one_more(
+  self,
+  before: Conversations,
+  tx: Tx,
+  pair: Pair,
+  text: MessageText,
+) -> Bool {
+  row = @rows.row(pair) else return false
+  old_row = before.rows.row(pair)
+  key = (pair, row.message_count)
+  row.starter == (old_row?.starter else tx.user_id)
+    and row.reporters == (old_row?.reporters else [])
+    and row.message_count == before.count_in(pair) + 1
+    and row.last_at == tx.now
+    and @messages.row(key) == Message { author: tx.user_id, text, sent_at: tx.now }
+    and @messages.differs_only_at(before.messages, key)
+    and every other: Pair { other == pair or @rows.row(other) == before.rows.row(other) }
+}

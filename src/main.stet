@@ -18,6 +18,7 @@ import ./conversations { Conversations }
 import ./friend_routes
 import ./message_routes
 import ./moderation
+import ./privacy
 import ./state { database }
 
 // Conversations are only read by the two handlers that are proved to read the caller's own.

@@ -4,12 +4,14 @@ import json { Json }
 import server/http { Request, Response, SignedIn }
 import server/jobs
 import server/rate
+import server/saved_state { Tx }
 import server/verbs { Verbs }
 import ./accounts { id_of, moderator_role, name_of }
 import ./conversations { Conversations, Folder, MessageText }
 import ./messaging { StalePlan }
 import ./paging { PageSize }
-import ./state { database }
+import ./state { State, database }
+import ./trust { Search }
 
 pub fn add_routes(edit router: http.Router<Text>) {
   router.read("GET /conversations", list_folder)
@@ -80,7 +82,18 @@ const sending = rate.Rate { name: "messages", n: 600, per: 1h, burst: 600 }
 data NewMessage is Json { text: MessageText }
 data Sent is Json { number: Int, sent_at: Moment }
 
-// The reply is the same whichever folder the message goes to.
+// privacy.stet proves that this reply gives nothing away, so all of it has to be made here.
+pub fn reply_to_send(
+  edit state: State,
+  tx: Tx,
+  recipient: Str,
+  text: MessageText,
+  plan: Search?,
+) -> Response {
+  number = messaging.send(edit state, tx, recipient, text, plan)
+  http.json_of(201, Sent { number, sent_at: tx.now })
+}
+
 fn send(caller: SignedIn<Text>, request: Request, name: Str, new: NewMessage) -> Response {
   // A moderator's counts would show them their own message's path, and whether it was reported.
   if caller.role >= moderator_role {
@@ -94,12 +107,10 @@ fn send(caller: SignedIn<Text>, request: Request, name: Str, new: NewMessage) ->
   loop {
     plan = database.read(request, state => messaging.plan_for(state, caller.id, recipient))
     return database.write(request, caller, (state, tx) => {
-      number = messaging.send(edit state, tx, recipient, new.text, plan) catch StalePlan {} {
+      reply_to_send(edit state, tx, recipient, new.text, plan) catch StalePlan {} {
         tx.rollback()  // This lets the request write again.
         fail error.conflict(code: stale_plan)
       }
-
-      http.json_of(201, Sent { number, sent_at: tx.now })
     }) catch e {
       if e.client_code() == stale_plan { continue }
       fail e

@@ -24,6 +24,21 @@ pub data StalePlan {}
 
 // Returns the message's number in its conversation.
 pub fn send(edit state: State, tx: Tx, recipient: Str, text: MessageText, plan: Search?) -> Int {
+  claim if succeeds {
+    pair = Pair.of(tx.user_id, recipient)
+    result == (old state).conversations.count_in(pair) + 1
+      and state.conversations.has_one_more((old state).conversations, tx, pair, text)
+      and state.conversations.is_open(pair) == may_talk(old state, tx.user_id, recipient)
+  }
+
+  claim if is_refused(old state, tx.user_id, recipient) {
+    fails error.Error(_)
+  } else {
+    succeeds or fails StalePlan(_)
+  }
+
+  claim if fails StalePlan(_) { not may_talk(old state, tx.user_id, recipient) }
+  claim identical(state.friends, (old state).friends)
   claim if can_accept(old state, tx.user_id, recipient) {
     succeeds and has_accepted(old state, state, Pair.of(tx.user_id, recipient))
   }
@@ -106,6 +121,19 @@ fn not_accepted() -> error.Error {
 }
 
 // ## For proofs
+
+spec fn is_refused(state: State, sender: Str, recipient: Str) -> Bool {
+  sender == recipient
+    or state.conversations.has_reported(sender, recipient)
+    or (state.conversations.has(Pair.of(sender, recipient))
+      and not may_talk(state, sender, recipient))
+}
+
+spec fn may_talk(state: State, sender: Str, recipient: Str) -> Bool {
+  state.friends.are_friends(sender, recipient)
+    or state.conversations.is_open(Pair.of(sender, recipient))
+    or state.conversations.was_sent_to(sender, recipient)
+}
 
 // `other` began their conversation, and `member` doesn't have it reported.
 spec fn can_accept(state: State, member: Str, other: Str) -> Bool {

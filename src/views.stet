@@ -66,3 +66,26 @@ pub proof fn view_hides_reports_and_admission(
   claim one.folder_for(member) == twin.folder_for(member)
   claim one.summary(other) == twin.summary(other)
 }
+
+// Two sets of conversations differ only in what's kept from `member`: other people's conversations,
+// reports against them, and whether their own first messages were admitted.
+pub spec fn Conversations.looks_same(self, twin: Conversations, member: Str) -> Bool {
+  has_same_rows = every pair: Pair {
+    if pair.has(member) { rows_look_same(@rows.row(pair), twin.rows.row(pair), member) }
+  }
+
+  has_same_messages = every key: (Pair, Int) {
+    if key.0.has(member) { @messages.row(key) == twin.messages.row(key) }
+  }
+
+  has_same_rows and has_same_messages
+}
+
+spec fn rows_look_same(row: Conversation?, twin_row: Conversation?, member: Str) -> Bool {
+  one = row else return twin_row is none
+  twin = twin_row else return false
+  twin == Conversation { ..one, stage: twin.stage, reporters: twin.reporters }
+    and twin.reporters.has(member) == one.reporters.has(member)
+    and (twin.stage == one.stage
+      or (member == one.starter and one.stage != :open and twin.stage != :open))
+}

@@ -1,0 +1,179 @@
+// Proofs that a member learns nothing of paths, of reports against them, or of other people's
+// conversations. Nothing calls this code.
+//
+// They compare two States that differ only in those secrets. The member gets the same replies from
+// both, and whatever anyone does next, the two still differ only in secrets.
+import error
+import server/http { Response }
+import server/saved_state { Tx }
+import ./conversations { MessageText }
+import ./friends { Relation }
+import ./message_routes
+import ./messaging { StalePlan }
+import ./pair { Pair }
+import ./state { State }
+import ./trust { Search }
+
+// The reservations and the shortages are left out, so they may differ in any way.
+spec fn looks_same(one: State, twin: State, member: Str) -> Bool {
+  identical(one.friends, twin.friends) and one.conversations.looks_same(twin.conversations, member)
+}
+
+// Every route that changes the State. Add a case for each new one.
+pub type Write = send(MessageText) | accept | set_reported(Bool) | ask | end
+
+// A stale plan never reaches the client, since the handler plans again.
+type Outcome = sent(Response) | asked(Relation) | done | refused(error.Error) | stale
+
+fn Outcome.is_saved(self) -> Bool { self is :sent(_) | :asked(_) | :done }
+
+fn outcome_of(edit state: State, tx: Tx, other: Str, write: Write, plan: Search?) -> Outcome {
+  {
+    match write {
+      :send(text) => return :sent(message_routes.reply_to_send(edit state, tx, other, text, plan))
+      :accept => messaging.accept(edit state, tx, other)
+      :set_reported(is_reported) => state.conversations.set_reported(tx, other, is_reported)
+      :ask => return :asked(state.friends.ask(tx, other))
+      :end => state.friends.end(tx, other)
+    }
+  } catch failure {
+    return match failure {
+      StalePlan(_) => :stale
+      error.Error(refusal) => :refused(refusal)
+    }
+  }
+
+  :done
+}
+
+// A member's write gets the same reply or refusal from both States, whatever each one's search
+// found, and leaves them looking the same.
+pub fn own_write_tells_nothing(
+  edit one: State,
+  edit twin: State,
+  tx: Tx,
+  other: Str,
+  write: Write,
+  plan: Search?,
+  twin_plan: Search?,
+) -> ProofOnly<Bool> fails nothing {
+  claim result
+
+  spec looked_same = looks_same(one, twin, tx.user_id)
+  outcome = outcome_of(edit one, tx, other, write, plan)
+  twin_outcome = outcome_of(edit twin, tx, other, write, twin_plan)
+  if outcome is :stale or twin_outcome is :stale { return proof_only(true) }
+
+  prove if looked_same { outcome.is_saved() == twin_outcome.is_saved() } by { cases write }
+  prove if looked_same { identical(outcome, twin_outcome) } by { cases write }
+  prove if looked_same and outcome.is_saved() and write is :send(_) {
+    one.conversations.looks_same(twin.conversations, tx.user_id)
+  }
+
+  prove if looked_same and outcome.is_saved() and write is :accept {
+    one.conversations.looks_same(twin.conversations, tx.user_id)
+  }
+
+  prove if looked_same and outcome.is_saved() and write is :set_reported(_) {
+    one.conversations.looks_same(twin.conversations, tx.user_id)
+  }
+
+  prove if looked_same and outcome.is_saved() and write is :ask | :end {
+    one.conversations.looks_same(twin.conversations, tx.user_id)
+  }
+
+  prove if looked_same and outcome.is_saved() { identical(one.friends, twin.friends) } by {
+    cases write
+  }
+
+  proof_only(
+    if looked_same {
+      identical(outcome, twin_outcome)
+        and if outcome.is_saved() { looks_same(one, twin, tx.user_id) }
+    }
+  )
+}
+
+// Someone else's write, if it's saved in both States, leaves them looking the same to `member`.
+// The one exception is a stranger's first message to `member`, who is meant to see its folder.
+pub fn others_write_tells_nothing(
+  edit one: State,
+  edit twin: State,
+  member: Str,
+  tx: Tx,
+  other: Str,
+  write: Write,
+  plan: Search?,
+  twin_plan: Search?,
+) -> ProofOnly<Bool> fails nothing {
+  claim result
+
+  is_from_stranger = write is :send(_)
+    and other == member
+    and not one.friends.are_friends(tx.user_id, member)
+    and not one.conversations.has(Pair.of(tx.user_id, member))
+  if is_from_stranger { return proof_only(true) }
+
+  spec looked_same = looks_same(one, twin, member)
+  outcome = outcome_of(edit one, tx, other, write, plan)
+  twin_outcome = outcome_of(edit twin, tx, other, write, twin_plan)
+  if not outcome.is_saved() or not twin_outcome.is_saved() { return proof_only(true) }
+
+  prove if looked_same and write is :send(_) {
+    one.conversations.looks_same(twin.conversations, member)
+  }
+
+  prove if looked_same and write is :accept {
+    one.conversations.looks_same(twin.conversations, member)
+  }
+
+  prove if looked_same and write is :set_reported(_) {
+    one.conversations.looks_same(twin.conversations, member)
+  }
+
+  prove if looked_same and write is :ask | :end {
+    one.conversations.looks_same(twin.conversations, member)
+  }
+
+  prove if looked_same { identical(one.friends, twin.friends) } by { cases write }
+  proof_only(if looked_same { looks_same(one, twin, member) })
+}
+
+// Making or withdrawing a report is a secret from everyone else, and so is a message or an
+// acceptance between two other people.
+pub fn write_is_secret(
+  edit state: State,
+  member: Str,
+  tx: Tx,
+  other: Str,
+  write: Write,
+  plan: Search?,
+) -> ProofOnly<Bool> fails nothing {
+  claim result
+
+  is_secret = match write {
+    :set_reported(_) => member != tx.user_id
+    :send(_) | :accept => member != tx.user_id and member != other
+    :ask | :end => false
+  }
+
+  spec before = state
+  is_saved = outcome_of(edit state, tx, other, write, plan).is_saved()
+  prove if is_secret and is_saved { looks_same(before, state, member) } by { cases write }
+  proof_only(if is_secret and is_saved { looks_same(before, state, member) })
+}
+
+// The end of the 90 days is a secret from everyone but the message's recipient. So it doesn't
+// matter that it only comes if the message was admitted.
+pub fn expiry_is_secret(edit state: State, member: Str, edit tx: Tx, pair: Pair) -> ProofOnly<Bool>
+    fails nothing {
+  claim result
+
+  spec before = state
+  messaging.expire(edit state, edit tx, pair)
+  proof_only(
+    if not pair.has(member) or before.conversations.starter_of(pair) == member {
+      looks_same(before, state, member)
+    }
+  )
+}
