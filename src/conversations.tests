@@ -104,3 +104,64 @@ test "the rule refuses to lose another's report by removing the conversation" {
   after.rows.remove(ann_and_bo)
   expect not after.has_true_reports(before, "ann")
 }
+
+// Few members and few times, so that conversations tie in a folder's order.
+type Other = Int where 0 <= it < 8
+type Second = Int where 0 <= it < 3
+type SmallLimit = Int where 1 <= it <= 3
+
+// One of member 4's conversations. The last two fields are the secrets.
+data Sample {
+  other: Other,
+  is_starter: Bool,
+  stage: Stage,
+  second: Second,
+  has_reported: Bool,
+  is_admitted: Bool,
+  is_reported: Bool,
+}
+
+fn conversations_of(samples: [Sample], has_secrets: Bool) -> Conversations {
+  var conversations = Conversations()
+  for sample in samples.filter(sample => sample.other != 4) {
+    other = "{sample.other}"
+    var conversation = Conversation {
+      starter: if sample.is_starter { "4" } else { other },
+      stage: sample.stage,
+      message_count: 1,
+      last_at: now + 1s * sample.second,
+    }
+
+    if sample.is_starter and sample.stage is not :open {
+      conversation.stage = if has_secrets and sample.is_admitted { :admitted } else { :requested }
+    }
+
+    if has_secrets and sample.is_reported { conversation.reporters.push(other) }
+    if sample.has_reported { conversation.reporters.push("4") }
+    conversations.rows.put(Pair.of("4", other), conversation)
+    if has_secrets { conversations.rows.put(Pair.of("40", other), conversation) }
+  }
+
+  conversations
+}
+
+// The proofs stop short of how the store cuts a folder into pages.
+test "a folder's pages and cursors are the same with secrets as without, and miss nothing" (
+  samples: List<Sample>,
+  limit: SmallLimit,
+) {
+  (one, twin) = (conversations_of(samples, true), conversations_of(samples, false))
+  var listed = List<Text>()
+  for folder in Folder.all {
+    var cursor: Text? = ""
+    while cursor is some(from) {
+      page = one.in_folder("4", folder, from, limit)
+      expect page == twin.in_folder("4", folder, from, limit)
+      listed.extend(page.items.map(summary => summary.other))
+      cursor = page.next
+    }
+  }
+
+  others = Set.of(samples.map(sample => "{sample.other}").filter(other => other != "4"))
+  expect listed.sorted() == others.keys().sorted()
+}

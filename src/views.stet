@@ -89,3 +89,57 @@ spec fn rows_look_same(row: Conversation?, twin_row: Conversation?, member: Str)
     and (twin.stage == one.stage
       or (member == one.starter and one.stage != :open and twin.stage != :open))
 }
+
+// Where only secrets differ, a folder has the same conversations, with the same summaries.
+pub fn folder_tells_nothing(
+  one: Conversations,
+  twin: Conversations,
+  member: Str,
+  folder: Folder,
+) -> ProofOnly<Bool> fails nothing {
+  claim result
+
+  listed = one.walk(member, folder).keys()
+  twin_listed = twin.walk(member, folder).keys()
+  spec has_same_pairs = every pair: Pair { listed.has(pair) == twin_listed.has(pair) }
+  spec has_same_summaries = every pair in listed {
+    every other: Text {
+      one.rows.row(pair)?.summary(other) == twin.rows.row(pair)?.summary(other)
+    }
+  }
+
+  prove every pair: Pair {
+    listed.has(pair) == (pair.has(member) and one.rows.row(pair)?.folder_for(member) == folder)
+  }
+
+  prove every pair: Pair {
+    twin_listed.has(pair)
+      == (pair.has(member) and twin.rows.row(pair)?.folder_for(member) == folder)
+  }
+
+  prove if one.looks_same(twin, member) { has_same_pairs }
+  prove if one.looks_same(twin, member) { has_same_summaries }
+  proof_only(if one.looks_same(twin, member) { has_same_pairs and has_same_summaries })
+}
+
+// A conversation has the same place among a member's keys in the index, whatever its secrets are.
+// The store makes a folder's order, pages and cursors from just those keys and the pairs.
+pub fn order_tells_nothing(
+  indexes: ConversationIndexes,
+  pair: Pair,
+  one: Conversation,
+  twin: Conversation,
+  key: (Text, Text, Moment),
+) -> ProofOnly<Bool> fails nothing {
+  claim result
+
+  var keys = copy indexes, twin_keys = copy indexes
+  keys.add_keys(pair, one)
+  twin_keys.add_keys(pair, twin)
+  member = key.0
+  proof_only(
+    if not pair.has(member) or rows_look_same(one, twin, member) {
+      keys.folder.has(key) == twin_keys.folder.has(key)
+    }
+  )
+}
