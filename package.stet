@@ -7,3 +7,9 @@ limits src/main.stet
   // `including` lets an operator link a subfolder to another disk, which they name in MORE_DATA.
   may edit ($DATA or data) including $MORE_DATA
   nobody may use saved_state.Tx.skip_proof
+  // Paths, admission and reports are secrets. src/privacy.stet proves that messaging keeps them.
+  only src/bounds, src/messaging, src/moderation, src/state may use src/trust.stet except src/trust.Trust.end_times, src/trust.ReservationIndexes.add_keys
+  only src/messaging, src/state may use src/conversations.Conversations.has_reported
+  only src/state may use src/conversations.Conversations.is_admitted
+  only src/moderation may use src/conversations.Conversations.is_reported_by_recipient
+  only src/moderation may use src/shortages.Shortages.worst

@@ -8,10 +8,9 @@ import server/saved_state { Tx }
 import server/verbs { Verbs }
 import ./accounts { id_of, moderator_role, name_of }
 import ./conversations { Conversations, Folder, MessageText }
-import ./messaging { StalePlan }
+import ./messaging { Plan, StalePlan }
 import ./paging { PageSize }
 import ./state { State, database }
-import ./trust { Search }
 
 pub fn add_routes(edit router: http.Router<Text>) {
   router.read("GET /conversations", list_folder)
@@ -88,13 +87,15 @@ pub fn reply_to_send(
   tx: Tx,
   recipient: Str,
   text: MessageText,
-  plan: Search?,
+  plan: Plan,
 ) -> Response {
   number = messaging.send(edit state, tx, recipient, text, plan)
   http.json_of(201, Sent { number, sent_at: tx.now })
 }
 
 fn send(caller: SignedIn<Text>, request: Request, name: Str, new: NewMessage) -> Response {
+  claim if caller.role >= moderator_role { reply_to_send never called }
+
   // A moderator's counts would show them their own message's path, and whether it was reported.
   if caller.role >= moderator_role {
     fail error.forbidden("moderators can't send messages", code: "moderator")

@@ -6,24 +6,27 @@ import ./pair { Pair }
 import ./state { State }
 import ./trust { Search }
 
-// Searches for a path, or returns none if the message doesn't need one. A search may cover much of
-// the network, so it's made before the change that sends the message, where other writers would
-// have to wait for it.
-pub fn plan_for(state: State, sender: Str, recipient: Str) -> Search? {
+// What a search found, or none if the message doesn't need a path. It's private, so that the
+// handler that carries it from the search to the change can't let it show.
+pub type Plan { search: Search? }
+
+// A search may cover much of the network, so it's made before the change that sends the message,
+// where other writers would have to wait for it.
+pub fn plan_for(state: State, sender: Str, recipient: Str) -> Plan {
   if sender == recipient
       or state.friends.are_friends(sender, recipient)
       or state.conversations.has(Pair.of(sender, recipient)) {
-    return none
+    return Plan { search: none }
   }
 
-  state.trust.search(state.friends, sender, recipient)
+  Plan { search: state.trust.search(state.friends, sender, recipient) }
 }
 
 // The state has changed since the plan was made, as when another message took the last unit.
 pub data StalePlan {}
 
 // Returns the message's number in its conversation.
-pub fn send(edit state: State, tx: Tx, recipient: Str, text: MessageText, plan: Search?) -> Int {
+pub fn send(edit state: State, tx: Tx, recipient: Str, text: MessageText, plan: Plan) -> Int {
   claim if succeeds {
     pair = Pair.of(tx.user_id, recipient)
     result == (old state).conversations.count_in(pair) + 1
@@ -67,8 +70,8 @@ pub fn send(edit state: State, tx: Tx, recipient: Str, text: MessageText, plan: 
 }
 
 // Decides where a stranger's first message goes, and reserves its units.
-fn admit(edit state: State, tx: Tx, recipient: Str, plan: Search?) -> Stage {
-  search = plan else fail StalePlan {}
+fn admit(edit state: State, tx: Tx, recipient: Str, plan: Plan) -> Stage {
+  search = plan.search else fail StalePlan {}
   match search {
     :no_path(bottlenecks) => {
       for friendship in bottlenecks { state.shortages.record(tx.now, friendship) }

@@ -85,6 +85,7 @@ fn World.change(
 
 fn World.write(edit self, from: Int, to: Int) {
   plan = messaging.plan_for(@state, "{from}", "{to}")
+  before = copy @state
   is_sent = @change(from, (state, tx) => {
     _ = messaging.send(edit state, tx, "{to}", "hi", plan) catch messaging.StalePlan {} {
       panic("the plan is new")
@@ -99,9 +100,10 @@ fn World.write(edit self, from: Int, to: Int) {
   @model.started.add((from, to))
   if @model.friends.has((from, to)) { return }
 
-  expect (plan is some(:free(_))) == @model.has_path(from, to)
+  search = before.trust.search(before.friends, "{from}", "{to}")
+  expect (search is :free(_)) == @model.has_path(from, to)
   expect @state.conversations.is_admitted(Pair.of("{from}", "{to}")) == @model.has_path(from, to)
-  some(:free(names)) = plan else return
+  :free(names) = search else return
   path = names.map(name => name.to_int() else panic("a member's name is a number"))
   expect path.first() == from and path.last() == to
   expect links_of(path).all(((one, other)) => @model.can_cross(one, other))

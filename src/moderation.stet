@@ -12,6 +12,9 @@ import ./state { State, database }
 import ./trust
 
 pub fn add_routes(edit router: http.Router<Text>) {
+  // This module may read the secrets, so all of its routes are for moderators.
+  claim before http.Router.adds(_, route, _) { route.entry is :staff }
+
   router.read("GET /moderation/shortages", list_shortages)
   router.background(() => jobs.when_due(database, state => state.shortages.quiet_times(), forget))
 }

@@ -9,10 +9,9 @@ import server/saved_state { Tx }
 import ./conversations { MessageText }
 import ./friends { Relation }
 import ./message_routes
-import ./messaging { StalePlan }
+import ./messaging { Plan, StalePlan }
 import ./pair { Pair }
 import ./state { State }
-import ./trust { Search }
 
 // The reservations and the shortages are left out, so they may differ in any way.
 spec fn looks_same(one: State, twin: State, member: Str) -> Bool {
@@ -27,7 +26,7 @@ type Outcome = sent(Response) | asked(Relation) | done | refused(error.Error) | 
 
 fn Outcome.is_saved(self) -> Bool { self is :sent(_) | :asked(_) | :done }
 
-fn outcome_of(edit state: State, tx: Tx, other: Str, write: Write, plan: Search?) -> Outcome {
+fn outcome_of(edit state: State, tx: Tx, other: Str, write: Write, plan: Plan) -> Outcome {
   {
     match write {
       :send(text) => return :sent(message_routes.reply_to_send(edit state, tx, other, text, plan))
@@ -54,8 +53,8 @@ pub fn own_write_tells_nothing(
   tx: Tx,
   other: Str,
   write: Write,
-  plan: Search?,
-  twin_plan: Search?,
+  plan: Plan,
+  twin_plan: Plan,
 ) -> ProofOnly<Bool> fails nothing {
   claim result
 
@@ -103,8 +102,8 @@ pub fn others_write_tells_nothing(
   tx: Tx,
   other: Str,
   write: Write,
-  plan: Search?,
-  twin_plan: Search?,
+  plan: Plan,
+  twin_plan: Plan,
 ) -> ProofOnly<Bool> fails nothing {
   claim result
 
@@ -147,7 +146,7 @@ pub fn write_is_secret(
   tx: Tx,
   other: Str,
   write: Write,
-  plan: Search?,
+  plan: Plan,
 ) -> ProofOnly<Bool> fails nothing {
   claim result
 
