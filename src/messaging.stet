@@ -41,6 +41,15 @@ pub fn send(edit state: State, tx: Tx, recipient: Str, text: MessageText, plan: 
   }
 
   claim if fails StalePlan(_) { not may_talk(old state, tx.user_id, recipient) }
+
+  // A stranger's first message is admitted if the plan's path still has room.
+  claim if plan.search is some(:free(path))
+      and (old state).trust.can_carry((old state).friends, tx.user_id, recipient, path)
+      and not is_refused(old state, tx.user_id, recipient)
+      and not may_talk(old state, tx.user_id, recipient) {
+    succeeds and state.conversations.admits(Pair.of(tx.user_id, recipient))
+  }
+
   claim identical(state.friends, (old state).friends)
   claim if can_accept(old state, tx.user_id, recipient) {
     succeeds and has_accepted(old state, state, Pair.of(tx.user_id, recipient))

@@ -2,6 +2,7 @@
 // model calls nothing of the code's. Where several paths would do, it checks the code's choice.
 import error
 import server/saved_state { Tx }
+import ./conversations { Folder }
 import ./messaging
 import ./pair { Pair }
 import ./state { State }
@@ -23,12 +24,14 @@ type Step =
 
 data Hold { from: Int, to: Int, path: List<Int>, last_day: Int }
 
-// Friendships are listed in both directions, and the other sets have (who did it, to whom).
+// Friendships and open conversations are listed in both directions, and the other sets have (who
+// did it, to whom).
 type Model {
   today: Int = 0,
   friends: Set<(Int, Int)> = Set(),
   ever_friends: Set<(Int, Int)> = Set(),
   started: Set<(Int, Int)> = Set(),
+  open: Set<(Int, Int)> = Set(),
   reported: Set<(Int, Int)> = Set(),
   holds: List<Hold> = [],
 }
@@ -47,20 +50,49 @@ fn Model.can_cross(self, one: Int, other: Int) -> Bool {
   @friends.has((one, other)) and @load(one, other) < 3
 }
 
-fn Model.has_path(self, from: Int, to: Int) -> Bool {
+// The fewest friendships on a path that has room.
+fn Model.distance(self, from: Int, to: Int) -> Int? {
   var reached: List<Int> = [from]
-  for _ in 0..member_count {
+  for distance in 0..member_count {
+    if reached.has(to) { return distance }
+    nearer = copy reached
     for next in 0..member_count {
-      if not reached.has(next) and reached.any(one => @can_cross(one, next)) { reached.push(next) }
+      if nearer.any(one => @can_cross(one, next)) { reached.push_unique(next) }
     }
   }
 
-  reached.has(to)
+  none
+}
+
+fn Model.open_both_ways(edit self, one: Int, other: Int) {
+  for link in [(one, other), (other, one)] { @open.add(link) }
+}
+
+// Whether `member` has a conversation with `other` that isn't just a first message of their own.
+fn Model.has_heard_from(self, member: Int, other: Int) -> Bool {
+  @started.has((other, member)) or @open.has((member, other))
+}
+
+fn Model.may_accept(self, member: Int, sender: Int) -> Bool {
+  @has_heard_from(member, sender) and not @reported.has((member, sender))
+}
+
+fn Model.may_write(self, from: Int, to: Int) -> Bool {
+  if from == to or @reported.has((from, to)) { return false }
+  not @started.has((from, to)) or @open.has((from, to)) or @friends.has((from, to))
 }
 
 fn Model.accept(edit self, member: Int, sender: Int) {
-  if @reported.has((member, sender)) { return }
+  @open_both_ways(member, sender)
   @holds.retain(hold => (hold.from, hold.to) != (sender, member))
+}
+
+fn Model.folder_of(self, member: Int, other: Int) -> Folder? {
+  if @reported.has((member, other)) { return :spam }
+  if @open.has((member, other)) { return :inbox }
+  if @started.has((member, other)) { return :sent }
+  if @holds.any(hold => (hold.from, hold.to) == (other, member)) { return :inbox }
+  if @started.has((other, member)) { :requests } else { none }
 }
 
 type World { state: State = State {}, model: Model = Model {} }
@@ -92,22 +124,32 @@ fn World.write(edit self, from: Int, to: Int) {
     }
   })
 
-  if from == to { return }
+  expect is_sent == @model.may_write(from, to)
+  if not is_sent { return }
   if @model.started.has((to, from)) { return @model.accept(from, to) }
-  if @model.started.has((from, to)) { return }
 
-  expect is_sent
   @model.started.add((from, to))
-  if @model.friends.has((from, to)) { return }
+  if @model.friends.has((from, to)) { @model.open_both_ways(from, to) }
+  if @model.open.has((from, to)) { return }
 
   search = before.trust.search(before.friends, "{from}", "{to}")
-  expect (search is :free(_)) == @model.has_path(from, to)
-  expect @state.conversations.is_admitted(Pair.of("{from}", "{to}")) == @model.has_path(from, to)
+  distance = @model.distance(from, to)
+  expect (search is :free(_)) == (distance is not none)
+  expect @state.conversations.is_admitted(Pair.of("{from}", "{to}")) == (distance is not none)
   :free(names) = search else return
   path = names.map(name => name.to_int() else panic("a member's name is a number"))
-  expect path.first() == from and path.last() == to
+  expect path.first() == from and path.last() == to and distance == path.size - 1
   expect links_of(path).all(((one, other)) => @model.can_cross(one, other))
   @model.holds.push(Hold { from, to, path, last_day: @model.today + 89 })
+}
+
+fn World.set_reported(edit self, member: Int, other: Int, is_reported: Bool) {
+  is_saved =
+    @change(member, (state, tx) => { state.conversations.set_reported(tx, "{other}", is_reported) })
+
+  expect is_saved == @model.has_heard_from(member, other)
+  @model.reported.swap_remove((member, other))
+  if is_saved and is_reported { @model.reported.add((member, other)) }
 }
 
 fn World.take_step(edit self, step: Step) {
@@ -127,18 +169,12 @@ fn World.take_step(edit self, step: Step) {
     :write(from, to) => @write(from, to)
     :write_to_all(from) => for to in 0..member_count { @write(from, to) }
     :accept(member, sender) => {
-      _ = @change(member, (state, tx) => messaging.accept(edit state, tx, "{sender}"))
-      @model.accept(member, sender)
+      is_saved = @change(member, (state, tx) => messaging.accept(edit state, tx, "{sender}"))
+      expect is_saved == @model.may_accept(member, sender)
+      if is_saved { @model.accept(member, sender) }
     }
-    :report(member, other) => {
-      if @change(member, (state, tx) => state.conversations.set_reported(tx, "{other}", true)) {
-        @model.reported.add((member, other))
-      }
-    }
-    :withdraw(member, other) => {
-      _ = @change(member, (state, tx) => state.conversations.set_reported(tx, "{other}", false))
-      @model.reported.swap_remove((member, other))
-    }
+    :report(member, other) => @set_reported(member, other, true)
+    :withdraw(member, other) => @set_reported(member, other, false)
     :pass(days) => {
       @model.today += days
       for hold in copy @model.holds {
@@ -171,6 +207,21 @@ test "each friendship carries what the model says, and never more than three" (
         load = world.model.load(one, other)
         expect load <= 3 and world.state.trust.carried_by(Pair.of("{one}", "{other}")).size == load
       }
+    }
+  }
+}
+
+test "each folder has what the model says" (parents: [Member; 7], steps: List<Step>) {
+  var world = world_of(parents)
+  for member in [0, member_count - 1] { world.take_step(:write_to_all(member)) }
+  for step in steps { world.take_step(step) }
+
+  everyone = List.filled_by(member_count, member => member)
+  for member in everyone {
+    for folder in Folder.all {
+      listed = world.state.conversations.in_folder("{member}", folder, "", 50).items
+      expected = everyone.filter(other => world.model.folder_of(member, other) == folder)
+      expect listed.map(summary => summary.other).sorted() == expected.map(other => "{other}")
     }
   }
 }

@@ -87,6 +87,8 @@ pub fn Trust.search(self, friends: Friends, sender: Str, recipient: Str) -> Sear
 pub fn Trust.reserve(edit self, tx: Tx, friends: Friends, recipient: Str, path: TrustPath) -> Bool {
   claim if (old self).is_valid() { @is_valid() }
   claim if (old self).wastes_nothing() { @wastes_nothing() }
+  claim result == (old self).can_carry(friends, tx.user_id, recipient, path)
+  claim if result { @path_between(Pair.of(tx.user_id, recipient)) == path }
 
   sender = tx.user_id
   reservation = Reservation { path, ends_at: tx.now + hold_time }
@@ -241,6 +243,20 @@ pub spec fn Trust.end_of(self, ends: Pair) -> Moment? { @reservations.row(ends)?
 pub spec fn Trust.crosses(self, ends: Pair, friendship: Pair) -> Bool {
   path = @path_between(ends)
   any at in 0..path.size - 1 { Pair.of(path[at], path[at + 1]) == friendship }
+}
+
+// Whether this is a path of friendships between the two, which all have a unit to spare.
+pub spec fn Trust.can_carry(
+  self,
+  friends: Friends,
+  sender: Str,
+  recipient: Str,
+  path: TrustPath,
+) -> Bool {
+  path[0] == sender and path[path.size - 1] == recipient and every at in 0..path.size - 1 {
+    hop = Pair.of(path[at], path[at + 1])
+    friends.are_friends(hop.low, hop.high) and @holders(hop).size < 3
+  }
 }
 
 // A place on a friendship is only ever taken up by a reservation that crosses it. So no unit is
