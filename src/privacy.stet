@@ -63,11 +63,8 @@ pub fn own_write_tells_nothing(
   twin_outcome = outcome_of(edit twin, tx, other, write, twin_plan)
   if outcome is :stale or twin_outcome is :stale { return proof_only(true) }
 
-  prove if looked_same { outcome.is_saved() == twin_outcome.is_saved() } by { cases write }
-  prove if looked_same { identical(outcome, twin_outcome) } by { cases write }
-  prove if looked_same and outcome.is_saved() and write is :send(_) {
-    one.conversations.looks_same(twin.conversations, tx.user_id)
-  }
+  prove if looked_same { outcome.is_saved() == twin_outcome.is_saved() }
+  prove if looked_same { identical(outcome, twin_outcome) }
 
   prove if looked_same and outcome.is_saved() and write is :accept {
     one.conversations.looks_same(twin.conversations, tx.user_id)
@@ -130,11 +127,7 @@ pub fn others_write_tells_nothing(
     one.conversations.looks_same(twin.conversations, member)
   }
 
-  prove if looked_same and write is :ask | :end {
-    one.conversations.looks_same(twin.conversations, member)
-  }
-
-  prove if looked_same { identical(one.friends, twin.friends) } by { cases write }
+  prove if looked_same { identical(one.friends, twin.friends) }
   proof_only(if looked_same { looks_same(one, twin, member) })
 }
 
@@ -158,7 +151,7 @@ pub fn write_is_secret(
 
   spec before = state
   is_saved = outcome_of(edit state, tx, other, write, plan).is_saved()
-  prove if is_secret and is_saved { looks_same(before, state, member) } by { cases write }
+  prove if is_secret and is_saved { looks_same(before, state, member) }
   proof_only(if is_secret and is_saved { looks_same(before, state, member) })
 }
 
