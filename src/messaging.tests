@@ -88,6 +88,21 @@ test "two strangers who write to each other at once have one open conversation" 
   })
 }
 
+test "a message is still sent if the friendship that it planned on ends meanwhile" with scenarios {
+  is_direct = each(true, false)
+  with_server(() => {
+    ann = sign_up("ann")
+    friend = friends_of(ann, ["friend"])[0]
+    sender = if is_direct { friend } else { friends_of(friend, ["stranger"])[0] }
+    (_, sent) = simulate(only: [], () => {
+      tasks.all(() => ann.delete("/friends/friend"), () => write_to(sender, "ann"))
+    })
+
+    expect sent.status() == 201 and sent.int_at("number") == 1
+    expect folder(ann, "inbox") + folder(ann, "requests") == [sender.name]
+  })
+}
+
 test "an ignored message gives up its units and its place after 90 days" with scenarios {
   with_server(() => {
     _ = used_up_town()
