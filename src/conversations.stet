@@ -162,6 +162,9 @@ pub fn Conversations.demote(edit self, pair: Pair) {
 
 // Makes or withdraws the member's report of their conversation with `other`.
 pub fn Conversations.set_reported(edit self, tx: Tx, other: Str, is_reported: Bool) {
+  // The routes and the rules both ask `has_reported`, so this keeps them from sharing a mistake.
+  claim if succeeds { @has_reported(tx.user_id, other) == is_reported }
+
   pair = Pair.of(tx.user_id, other)
   var conversation = error.found(@rows.get(pair))
   if conversation.starter == tx.user_id and conversation.stage is not :open {
@@ -301,7 +304,8 @@ pub spec fn Conversations.count_in(self, pair: Pair) -> Int {
   @rows.row(pair)?.message_count else 0
 }
 
-// This is `before` with one more message between the pair. Only their stage may differ otherwise.
+// This is `before` with one more message between the pair. Apart from that, only the stage of their
+// conversation may differ.
 pub spec fn Conversations.has_one_more(
   self,
   before: Conversations,

@@ -27,6 +27,8 @@ pub data StalePlan {}
 
 // Returns the message's number in its conversation.
 pub fn send(edit state: State, tx: Tx, recipient: Str, text: MessageText, plan: Plan) -> Int {
+  // The message is saved as it was written, and no other conversation changes.
+  claim identical(state.friends, (old state).friends)
   claim if succeeds {
     pair = Pair.of(tx.user_id, recipient)
     result == (old state).conversations.count_in(pair) + 1
@@ -34,6 +36,7 @@ pub fn send(edit state: State, tx: Tx, recipient: Str, text: MessageText, plan: 
       and state.conversations.is_open(pair) == may_talk(old state, tx.user_id, recipient)
   }
 
+  // Nothing else is refused, and only a stranger's first message ever has to be planned again.
   claim if is_refused(old state, tx.user_id, recipient) {
     fails error.Error(_)
   } else {
@@ -50,7 +53,7 @@ pub fn send(edit state: State, tx: Tx, recipient: Str, text: MessageText, plan: 
     succeeds and state.conversations.admits(Pair.of(tx.user_id, recipient))
   }
 
-  claim identical(state.friends, (old state).friends)
+  // An answer accepts the first message.
   claim if can_accept(old state, tx.user_id, recipient) {
     succeeds and has_accepted(old state, state, Pair.of(tx.user_id, recipient))
   }
