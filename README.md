@@ -46,27 +46,70 @@ A list takes a `limit` of up to 200 (50 by default), and `from`, which is the la
 page of long messages may end early. A write can be retried safely with an `idempotency-key` header.
 
 ## What's proved
-These hold for every route and job, taking the library's store on trust:
-- No friendship carries more than three reservations (src/bounds.stet).
+The proofs take the library's store and sign-in on trust, and say nothing of a request that panics.
+
+### For every route and job
+These are in src/state.stet and src/bounds.stet.
+- No friendship carries more than three reservations, and no unit is tied up without one.
 - However many accounts a crowd has, at most three of its first messages are admitted and still
   unanswered for each friendship that leads out of it. A friendship that has ended counts until its
-  units come free. A stranger's unanswered message is only filed in an inbox if it's admitted.
-  Listing the folders is only tested.
-- Units are reserved by the sender, along friendships that lead to the recipient. They're freed early
-  only by a recipient whose conversation is open, and who doesn't have it reported.
-- A conversation has only one message until its recipient opens it, or the two become friends.
+  units come free.
+- A message's units are reserved by its sender, along friendships that lead to the recipient.
+- Accepting or answering it frees them. They're freed early only by a recipient whose conversation
+  is open, and who doesn't have it reported.
+- A conversation's starter is whoever began it, and never changes. It has only one message until the
+  other member opens it, or the two become friends.
+- An open conversation stays open, a request is never admitted later, and only a new message moves a
+  conversation's count or time.
 - A friendship needs both members to ask. Nobody writes in another's name or conversation, or makes
   or withdraws another's report.
 
-It's also proved that the folder and the summary that a sender is given for a conversation don't
-depend on whether it was admitted, or the other member has reported it.
+### That valid requests work
+These are in src/messaging.stet. They begin once a request's sign-in, rate, name and text have passed.
+- A message is refused only if it's to its own sender, they have the conversation reported, or it's
+  a stranger's second. A first message is admitted if the path that was found still has room.
+- A recipient can always accept or answer, unless they have the conversation reported. Each
+  friendship of its path then has a unit to spare, as it does when the job ends a hold that's due.
+
+### That nobody reads another's conversation
+- A folder has just the member's own conversations that belong there, latest first, and a page of it
+  shows nothing else (src/views.stet). A stranger's unanswered message only belongs in an inbox if
+  it's admitted.
+- A page of messages has only those between the member and whoever they named.
+- The two routes that list those pass the real caller, and no other route may call what they do. A
+  new reader in src/conversations.stet would need a proof of its own.
+- The moderation routes are only for staff, and a moderator can't send a message.
+
+### That a sender learns nothing of a path or a report
+src/privacy.stet and src/views.stet compare two states that differ only in what's kept from one
+member: all reservations and shortages, reports against them, whether their own first messages were
+admitted, and other people's conversations.
+- Sending, accepting, reporting, withdrawing, and asking for or ending a friendship each give that
+  member the same result or refusal in both, whatever the search found.
+- Each of their folders has the same conversations, with the same summaries and sort keys.
+- The states still differ only in secrets after any of those writes is saved in both, by anyone, or
+  after someone else's report or the end of a hold in just one.
+
+That stops in three places:
+- **A recipient sees which folder a stranger's first message is in,** when it arrives and when its
+  hold ends. So does a sender who owns the receiving account (NOTES.md). Moderators see counts.
+- **It covers the functions that today's handlers call,** and not the handlers' own lines, which
+  look up names, plan a send again, and make every response but a send's. package.stet keeps paths
+  and reports from them, except for moderation's. A new write needs a case in src/privacy.stet.
+- **It doesn't cover how the store cuts a list into pages,** breaks ties or makes cursors, or how
+  long a reply takes.
 
 ## What's only tested
-- That no other reply tells a sender of a report or a path. Scenes are played with the secret and
-  without it, and have to send the sender the same bytes. How long a reply takes isn't compared.
-- That a path is found whenever one has room, and that acceptance, or the end of the 90 days, does
-  free the units. Generated histories are checked against a plain model.
-- That nobody reads another's conversation, and what moderators see.
+- That the bytes sent to a sender are the same with a secret and without it, including pages and
+  cursors. The scenes compare a report with silence, and a path with another, a full one and none,
+  and one goes on past day 90. How long a reply takes isn't compared.
+- That the shortest path with room is found whenever there is one, so that a send isn't planned
+  again forever. Generated histories are checked against a plain model.
+- That a hold lasts 90 days, and that the job which ends it runs on time.
+- That a list's pages leave nothing out, the limits on members, and what moderators see.
 - That crashes, retries and simultaneous requests lose nothing that was acknowledged.
 
-The rules in src/state.stet are also checked on every change as the server runs.
+## What's checked as it runs
+Each named rule in src/state.stet is also checked on every change, and one that breaks it saves
+nothing. Those checks only look at the rows that change. The facts in `State.is_valid` are proved to
+hold from an empty store on, and aren't checked of data that's already saved.

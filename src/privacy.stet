@@ -2,7 +2,7 @@
 // conversations. Nothing calls this code.
 //
 // They compare two States that differ only in those secrets. The member gets the same replies from
-// both, and whatever anyone does next, the two still differ only in secrets.
+// both, and after the next change, the two still differ only in secrets. views.stet covers folders.
 import error
 import server/http { Response }
 import server/saved_state { Tx }
