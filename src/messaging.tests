@@ -1,8 +1,8 @@
 import tasks
 import server/scenarios { TestClient, day, kill, move_clock, start, wait }
 import ./scenes {
-  Town, used_up_town, accept_from, befriend, folder, friends_of, gets_through, log_in, report,
-  sign_up, with_server, write_to,
+  Town, used_up_town, accept_from, befriend, folder, friends_of, gets_through, line_of, log_in,
+  report, sign_up, with_server, write_to,
 }
 
 test "a friendship carries three first messages, in both directions together" with scenarios {
@@ -39,6 +39,20 @@ test "a message goes round a full friendship by a longer path" with scenarios {
     for name in ["a", "b", "c", "d"] { last = friends_of(last, [name])[0] }
     befriend(last, hub)
     expect gets_through(mal, neighbors[3])
+  })
+}
+
+test "a path has at most 32 friendships, even if it goes round a full one" with scenarios {
+  with_server(() => {
+    line = line_of(34)
+    if each(false, true) {
+      // This shortcut is used up before it's needed.
+      befriend(line[0], line[32])
+      for sender in friends_of(line[0], ["a", "b", "c"]) { expect gets_through(sender, line[32]) }
+    }
+
+    expect not gets_through(line[0], line[33])
+    expect gets_through(line[1], line[33])
   })
 }
 

@@ -1,6 +1,6 @@
 import server/scenarios { anonymous, day, move_clock, wait }
 import ./scenes {
-  accept_from, befriend, friends_of, gets_through, log_in, report, sign_up, used_up_town,
+  accept_from, befriend, friends_of, gets_through, line_of, log_in, report, sign_up, used_up_town,
   with_server, write_to,
 }
 
@@ -33,6 +33,20 @@ test "moderators see which friendships hold messages back, the worst first" with
     cursor = moderator.get("{shortages_path}?limit=1").text_at("next")
     second = moderator.get("{shortages_path}?from={cursor}")
     expect second.json_at("shortages.0") == reply.json_at("shortages.1")
+  })
+}
+
+test "one message can't fill the list with a long line of fake accounts" with scenarios {
+  (length, listed) = each((32, 32), (33, 0))
+  with_server(() => {
+    line = line_of(length + 1)
+    for sender in friends_of(line[0], ["a", "b", "c"]) { expect gets_through(sender, line[16]) }
+    for sender in friends_of(line[length], ["x", "y", "z"]) {
+      expect gets_through(sender, line[16])
+    }
+
+    expect not gets_through(line[0], line[length])
+    expect log_in("moderator").get(shortages_path).int_at("shortages.size") == listed
   })
 }
 

@@ -47,6 +47,13 @@ pub fn friends_of(hub: TestClient, names: [Str]) -> List<TestClient> {
   members
 }
 
+// Signs up members who stand in a line, each a friend of the next.
+pub fn line_of(count: Size) -> List<TestClient> {
+  members = List.filled_by(count, at => sign_up("link{at}"))
+  for at in 1..count { befriend(members[at - 1], members[at]) }
+  members
+}
+
 // Sends a first message, and returns whether it reached the inbox.
 pub fn gets_through(sender: TestClient, recipient: TestClient) -> Bool {
   expect write_to(sender, recipient.name).status() == 201
