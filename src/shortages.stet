@@ -41,3 +41,10 @@ pub fn Shortages.worst(self, cursor: Str, limit: Int) -> Page<(Pair, Shortage)> 
 pub fn Shortages.quiet_times(self) -> store.Times<Pair> { @rows.times(it => it.quiet) }
 
 pub fn Shortages.forget(edit self, friendship: Pair) { @rows.remove(friendship) }
+
+// ## Rules
+
+// Returns how much has been added to the counts of all the friendships together.
+pub fn Shortages.counted_since(self, before: Shortages) -> i128 {
+  @rows.total_change(before.rows, shortage => shortage.count)
+}

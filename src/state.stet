@@ -5,7 +5,7 @@ import ./conversations { Conversations }
 import ./friends { Friends }
 import ./pair { Pair }
 import ./shortages { Shortages }
-import ./trust { Trust }
+import ./trust { Trust, max_hops }
 
 // Each part keeps its tables private to its own module. They name members by id.
 pub type State {
@@ -26,7 +26,7 @@ pub State is saved_state.Stored {
   // saved.
   fn rules(before: State, after: State, edit tx: Tx) {
     // A new part won't compile until it's listed here.
-    State { friends, conversations, trust, shortages: _ } = after
+    State { friends, conversations, trust, shortages } = after
 
     has_consent = friends.has_consent(before.friends, tx.user_id)
     kept_has_consent = tx.keeps_rule("a friendship needs both members to ask", has_consent)
@@ -65,6 +65,13 @@ pub State is saved_state.Stored {
       tx.keeps_rule("units are reserved along a path from the sender", along_friendships)
     proved require kept_along_friendships
 
+    short_paths = trust.has_short_paths(before.trust)
+    kept_short_paths = tx.keeps_rule("a message reserves a limited number of units", short_paths)
+    proved require kept_short_paths
+
+    few_shortages = shortages.counted_since(before.shortages) <= max_hops
+    tx.guard_rule("a message is held back by a limited number of friendships", few_shortages)
+
     freed_rightly = trust.is_freed_rightly(before.trust, tx, sender => {
       conversations.is_open(Pair.of(tx.user_id, sender))
         and not conversations.has_reported(tx.user_id, sender)
@@ -84,7 +91,7 @@ pub State is saved_state.Stored {
       and trust.all_changed(before.trust, pair => after.is_backed(pair))
     tx.guard_rule("a stranger's message is in an inbox only while it holds units", is_backed)
 
-    // The three rules that are only guarded are proved here, from facts about all the rows at once.
+    // The three guarded rules on units are proved here, from facts about all the rows at once.
     if not tx.skips_proof {
       proved require if before.is_all_backed() { after.is_all_backed() }
       proved require if before.trust.is_valid() { trust.is_valid() }

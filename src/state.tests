@@ -73,3 +73,12 @@ test "a reported message's units can't be freed, even by its recipient" {
 
   expect is_freed == not is_reported
 }
+
+test "a change can't count more than 32 friendships as full" {
+  count = each(32, 33)
+  is_saved = is_allowed(strangers(), "mal", (state, tx) => {
+    for at in 0..count { state.shortages.record(tx.now, Pair.of("hub", "{at}")) }
+  })
+
+  expect is_saved == (count == 32)
+}

@@ -15,6 +15,10 @@ pub const capacity = 3
 // reported, or a sender could tell which by testing when the units come free.
 pub const hold_time = 2_160h  // 90 days
 
+// The most friendships that a path may have. Each is a row to write while other writers wait, and
+// fake accounts can line up as many as they like. Real people are seldom more than six apart.
+pub const max_hops = 32
+
 // The ids of the members that a first message passes, from its sender to its recipient.
 pub type TrustPath = List<Text> where it.size >= 2
 
@@ -195,6 +199,14 @@ pub fn Trust.follows_friendships(self, before: Trust, friends: Friends, tx: Tx) 
       and ends == Pair.of(tx.user_id, reservation.recipient())
       and reservation.ends_at == tx.now + hold_time
       and hops(reservation.path).all(hop => friends.are_friends(hop.low, hop.high))
+  })
+}
+
+// This isn't part of `TrustPath`, since a saved reservation may be older than the limit.
+pub fn Trust.has_short_paths(self, before: Trust) -> Bool {
+  @reservations.all_changes(before.reservations, (_, _, new_row) => {
+    reservation = new_row else return true
+    reservation.path.size - 1 <= max_hops
   })
 }
 

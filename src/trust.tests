@@ -74,3 +74,14 @@ test "the rule refuses a reservation that would end too soon" {
   trust.force(["mal", "hub", "a"])
   expect not trust.follows_friendships(Trust(), star(), saved_state.fake_tx("mal", now + 1h))
 }
+
+test "the rule refuses a new path of more than 32 friendships, and lets an old one be freed" {
+  length = each(32, 33)
+  var reserved = Trust()
+  reserved.force(List.filled_by(length + 1, at => "{at}"))
+  expect reserved.has_short_paths(Trust()) == (length == 32)
+
+  var freed = copy reserved
+  freed.release("0", "{length}")
+  expect freed.has_short_paths(reserved) and not freed.is_reserved_for(Pair.of("0", "{length}"))
+}
