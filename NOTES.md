@@ -14,6 +14,9 @@
    shown a path.
 5. **Can an account or a message be deleted?** The spec doesn't ask for it, so not yet. Whoever adds
    it has to leave a deleted sender's reservations in place, or fake accounts could be recycled.
+6. **How long may a path be?** The spec doesn't say. Here it's 32 friendships, and a message from
+   farther away waits in requests. With no limit, a line of fake accounts can make each message
+   hold up everyone else's.
 
 ## Rules that must always hold
 1. None of my friendships ever carries more reservations than its capacity.
@@ -28,11 +31,12 @@
 6. Nobody becomes my friend unless we both ask.
 7. Only the two of us can read our conversation, and nobody can write in my name.
 8. An open conversation stays open, and a request only reaches my inbox once it's open.
+9. One message reserves, or is counted as held back by, at most 32 friendships.
 
 ## Other rules
 - Friends write to each other without using trust, and an open conversation stays open if the
   friendship ends.
-- A path may be of any length. The shortest one that has room is used.
+- The shortest path that has room is used.
 - A first message that's still unanswered after 90 days moves from the inbox to requests, where it
   can still be accepted.
 - A sender finds their unanswered first message in `sent`. A second one gets 409 `not_accepted`.

@@ -54,7 +54,8 @@ These are in src/state.stet and src/bounds.stet.
 - However many accounts a crowd has, at most three of its first messages are admitted and still
   unanswered for each friendship that leads out of it. A friendship that has ended counts until its
   units come free.
-- A message's units are reserved by its sender, along friendships that lead to the recipient.
+- A message's units are reserved by its sender, along at most 32 friendships that lead to the
+  recipient.
 - Accepting or answering it frees them. They're freed early only by a recipient whose conversation
   is open, and who doesn't have it reported.
 - A conversation's starter is whoever began it, and never changes. It has only one message until the

@@ -36,21 +36,23 @@ fn Half.way_back(self, member: Str) -> List<Text> {
   way
 }
 
-// Returns a path with the fewest steps, including both ends, or none if there isn't one. Both
-// functions have to give the same answer in either direction.
+// Returns a path with the fewest steps, including both ends, or none if there isn't one within
+// `max_steps`. Both functions have to give the same answer in either direction.
 //
 // It searches from both ends, always on the side with fewer members to visit. So it sees little of
 // a large network, and gives up quickly if either end is cut off.
 pub fn shortest(
   start: Str,
   goal: Str,
+  max_steps: Size,
   neighbors: fn(Str) -> List<Text>,
   may_cross: fn(Str, Str) -> Bool,
 ) -> List<Text>? {
   require start != goal
 
   var near = Half(start), far = Half(goal)
-  while not near.frontier.is_empty() and not far.frontier.is_empty() {
+  for _ in 0..max_steps {
+    if near.frontier.is_empty() or far.frontier.is_empty() { break }
     met = if near.frontier.size <= far.frontier.size {
       near.advance(far, neighbors, may_cross)
     } else {

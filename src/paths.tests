@@ -11,11 +11,12 @@ fn is_open(edges: [Edge], one: Str, other: Str) -> Bool {
   edges.any(edge => edge.joins(one, other) and not edge.is_closed)
 }
 
-fn search(edges: [Edge], start: Node, goal: Node) -> List<Text>? {
+fn search(edges: [Edge], start: Node, goal: Node, max_steps: Size = 11) -> List<Text>? {
   everyone = List.filled_by(12, node => "{node}")
   shortest(
     "{start}",
     "{goal}",
+    max_steps,
     member => everyone.filter(other => edges.any(edge => edge.joins(member, other))),
     (one, other) => is_open(edges, one, other),
   )
@@ -30,6 +31,11 @@ test "it finds a path just when the graph library does, and one as short" (edges
     found = search(edges, 0, goal)
     expect found?.size == network.shortest_path(0, node => node == goal)?.size
     path = found else continue
+    for max_steps in 0..12 {
+      expect search(edges, 0, goal, max_steps)
+        == if path.size - 1 <= max_steps { found } else { none }
+    }
+
     expect path[0] == "0" and path[path.size - 1] == "{goal}"
     for at in 1..path.size { expect is_open(edges, path[at - 1], path[at]) }
   }

@@ -22,6 +22,9 @@ pub const max_hops = 32
 // The ids of the members that a first message passes, from its sender to its recipient.
 pub type TrustPath = List<Text> where it.size >= 2
 
+// What a new reservation needs. One that was saved before there was a limit may be longer.
+pub type ShortPath = TrustPath where it.size - 1 <= max_hops
+
 // One unit on each friendship of a path.
 pub data Reservation { path: TrustPath, ends_at: Moment }
 
@@ -65,13 +68,13 @@ pub fn Trust.carried_by(self, friendship: Pair) -> List<Pair> {
 
 pub fn Trust.has_room(self, friendship: Pair) -> Bool { @carried_by(friendship).size < capacity }
 
-// `no_path` has the full friendships on a shortest path, which are none if there's no path at all.
-pub type Search = free(TrustPath) | no_path(bottlenecks: List<Pair>)
+// `no_path` has the full friendships on a shortest path, which are none if there's no ShortPath.
+pub type Search = free(ShortPath) | no_path(bottlenecks: List<Pair>)
 
 // Looks for a shortest path on which every friendship has a unit to spare. It ignores the
 // reservations at first, since that's quicker and usually settles it.
 pub fn Trust.search(self, friends: Friends, sender: Str, recipient: Str) -> Search {
-  direct = paths.shortest(sender, recipient, member => friends.of(member), (_, _) => true)
+  direct = paths.shortest(sender, recipient, max_hops, member => friends.of(member), (_, _) => true)
     else return :no_path([])
   bottlenecks = hops(direct).filter(hop => not @has_room(hop))
   if bottlenecks.is_empty() { return :free(direct) }
@@ -79,6 +82,7 @@ pub fn Trust.search(self, friends: Friends, sender: Str, recipient: Str) -> Sear
   detour = paths.shortest(
     sender,
     recipient,
+    max_hops,
     member => friends.of(member),
     (one, other) => @has_room(Pair.of(one, other)),
   )
@@ -88,7 +92,7 @@ pub fn Trust.search(self, friends: Friends, sender: Str, recipient: Str) -> Sear
 
 // Reserves a unit on each friendship of the path. Returns false, and reserves none, unless it's a
 // path of friendships from the sender to `recipient` that all have room.
-pub fn Trust.reserve(edit self, tx: Tx, friends: Friends, recipient: Str, path: TrustPath) -> Bool {
+pub fn Trust.reserve(edit self, tx: Tx, friends: Friends, recipient: Str, path: ShortPath) -> Bool {
   claim if (old self).is_valid() { @is_valid() }
   claim if (old self).wastes_nothing() { @wastes_nothing() }
   claim result == (old self).can_carry(friends, tx.user_id, recipient, path)
@@ -202,7 +206,7 @@ pub fn Trust.follows_friendships(self, before: Trust, friends: Friends, tx: Tx) 
   })
 }
 
-// This isn't part of `TrustPath`, since a saved reservation may be older than the limit.
+// A new reservation crosses at most `max_hops` friendships.
 pub fn Trust.has_short_paths(self, before: Trust) -> Bool {
   @reservations.all_changes(before.reservations, (_, _, new_row) => {
     reservation = new_row else return true
