@@ -1,0 +1,48 @@
+// Steps for the scripts that run the built server.
+import exec
+import json { Json }
+import settings
+import web
+
+data Login is Json { name: Text, password: Text }
+data Joined is Json { token: Text }
+
+pub type Member { pub name: Text, token: Text, api: web.Client }
+
+pub fn join(api: web.Client, name: Str) -> Member {
+  joined = api.post_json<Joined>("/join", json.encode(Login { name, password: "a long password" }))
+  Member { name, token: joined.token, api }
+}
+
+pub fn Member.call(self, method: Str, path: Url, body: web.Body = :empty) -> json.Doc {
+  response = @api.request(path, web.Request {
+    method,
+    body,
+    headers: [("authorization", "Bearer {@token}")],
+    credential_headers: web.allow_credential_headers(),
+  })
+
+  json.parse(response.body)
+}
+
+pub fn Member.befriend(self, other: Member) {
+  _ = @call("PUT", "/friends/{other.name}")
+  _ = other.call("PUT", "/friends/{@name}")
+}
+
+pub fn Member.write_to(self, name: Str, text: Str) {
+  _ = @call(
+    "POST",
+    "/conversations/{name}/messages",
+    :json(json.object().put("text", text).finish()),
+  )
+}
+
+// Starts the server, and waits until it says that it's ready.
+pub fn start() -> exec.Child {
+  program = settings.program("PROGRAM") else panic("PROGRAM isn't set")
+  options = exec.Start { output: :pipe, error: :inherit, overrides: exec.any_environment() }
+  :started(server) = exec.start(program, options) else panic("the server didn't start")
+  if Exec.stream(server, :output)?.next() is none { panic("the server didn't start") }
+  server
+}
