@@ -2,6 +2,7 @@
 import exec
 import json { Json }
 import settings
+import tasks
 import web
 
 data Login is Json { name: Text, password: Text }
@@ -36,6 +37,16 @@ pub fn Member.write_to(self, name: Str, text: Str) {
     "/conversations/{name}/messages",
     :json(json.object().put("text", text).finish()),
   )
+}
+
+// Signs up members who are all friends of each other.
+pub fn make_group(api: web.Client, name: Str, size: Size) -> List<Member> {
+  members = tasks.map_index(size, max_tasks: 4, at => join(api, "{name}{at}"))
+  tasks.each_index(size, max_tasks: 32, at => {
+    for other in members[..at] { members[at].befriend(other) }
+  })
+
+  members
 }
 
 // Starts the server, and waits until it says that it's ready.

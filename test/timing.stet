@@ -1,0 +1,35 @@
+// Checks on a real clock that the time a first message takes doesn't show how far its search went.
+import exec
+import settings
+import web
+import ./client { Member, join, make_group, start }
+
+const tries = 7
+
+// The quickest of several is the one that other work on this machine has disturbed the least.
+fn quickest(sender: Member, recipients: [Member]) -> Duration {
+  times = recipients.map(recipient => {
+    began = Clock.monotonic()
+    sender.write_to(recipient.name, "hello")
+    Clock.monotonic() - began
+  })
+
+  times.min() else panic("there are several")
+}
+
+fn main() {
+  url = settings.url("URL") else panic("URL isn't set")
+  var api = web.Client { site: web.site(url) }, server = start()
+
+  // No path leads from one group to the other, and a search has to read a whole one to find that
+  // out.
+  (near, far) = (make_group(api, "near", 150), make_group(api, "far", 150))
+  mal = join(api, "mal")
+  mal.befriend(near[0])
+  (to_near, to_far) = (quickest(mal, near[1..=tries]), quickest(mal, far[1..=tries]))
+  _ = exec.stop(server, :kill, 0s)
+
+  if max(to_near, to_far) > min(to_near, to_far) * 5 / 4 {
+    panic("a message to a friend's friend took {to_near}, and one with no path took {to_far}")
+  }
+}
