@@ -1,10 +1,11 @@
 // What a sender can learn. `two_worlds` plays a scene with a secret and without it, and fails if an
 // outsider is sent one different byte.
+import time
 import server/scenarios { Reply, TestClient, day, move_clock, wait }
 import server/two_worlds
 import ./scenes {
-  accept_from, befriend, folder, friends_of, log_in, report, sign_up, used_up_town, with_server,
-  write_to,
+  accept_from, befriend, folder, friends_of, line_of, log_in, report, sign_up, used_up_town,
+  with_server, write_to,
 }
 
 // Mal tests the friendship for room by writing to another account of their own.
@@ -121,6 +122,27 @@ test "a sender can't tell that their path was full" with scenarios {
     expect write_to(mal, "ann").status() == 201
     read_everything(mal)
     try_every_write(mal, "ann")
+  })
+}
+
+// The first message's `sent_at`, and its arrival in `sent`, would show a search that ended early.
+test "a first message is saved or refused after the same wait, whatever the search finds"
+    with scenarios {
+  (path, is_refused) = (each("short", "long", "full", "none"), each(false, true))
+  with_server(() => {
+    line = line_of(8)
+    mal = line[0].with_header("idempotency-key", "only")
+    if is_refused { _ = write_to(mal, line[1].name) }
+    if path == "full" { _ = write_to_three(line[0], ["link2", "link3", "link4"]) }
+    if path == "none" { _ = line[4].delete("/friends/link5") }
+
+    began = Clock.now()
+    reply = write_to(mal, if path == "short" { "link2" } else { "link7" })
+    expect 250ms <= Clock.now() - began < 260ms
+    expect reply.status() == if is_refused { 409 } else { 201 }
+    if not is_refused {
+      expect time.parse(reply.text_at("sent_at")) is some(saved) and saved >= began + 249ms
+    }
   })
 }
 
