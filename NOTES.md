@@ -39,6 +39,7 @@
 - The shortest path that has room is used.
 - A first message that's still unanswered after 90 days moves from the inbox to requests, where it
   can still be accepted.
+- A stranger's first message takes a quarter of a second to send, so that its search can't be timed.
 - A sender finds their unanswered first message in `sent`. A second one gets 409 `not_accepted`.
 - If a waiting sender and their recipient become friends, the sender can write again. The first
   message's units stay reserved until the recipient accepts or answers, or the 90 days end.

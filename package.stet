@@ -13,3 +13,5 @@ limits src/main.stet
   only src/state may use src/conversations.Conversations.is_admitted
   only src/moderation may use src/conversations.Conversations.is_reported_by_recipient
   only src/moderation may use src/shortages.Shortages.worst
+  // A search's time would show its path, so src/planning.stet runs every one.
+  only src/planning may use src/messaging.plan_for

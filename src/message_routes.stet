@@ -10,15 +10,21 @@ import ./accounts { id_of, moderator_role, name_of }
 import ./conversations { Conversations, Folder, MessageText }
 import ./messaging { Plan, StalePlan }
 import ./paging { PageSize }
+import ./planning
 import ./state { State, database }
 
 pub fn add_routes(edit router: http.Router<Text>) {
   router.read("GET /conversations", list_folder)
   router.read("GET /conversations/:name/messages", list_messages)
-  router.write("POST /conversations/:name/messages", send)
   router.write("POST /conversations/:name/accept", accept)
   router.write("PUT /conversations/:name/report", report)
   router.write("DELETE /conversations/:name/report", withdraw_report)
+
+  // With a time limit of its own, a send that's waiting doesn't take up a quick request's slot.
+  router.with(http.Options { time_limit: 30s }, group => {
+    group.write("POST /conversations/:name/messages", send)
+  })
+
   router.background(() => {
     jobs.when_due(database, state => state.trust.end_times(), messaging.expire)
   })
@@ -105,16 +111,17 @@ fn send(caller: SignedIn<Text>, request: Request, name: Str, new: NewMessage) ->
   recipient = id_of(database.members(), name)
 
   // A plan only goes stale when someone else's change has been saved.
+  var plan = planning.first_plan(request, caller.id, recipient)
   loop {
-    plan = database.read(request, state => messaging.plan_for(state, caller.id, recipient))
     return database.write(request, caller, (state, tx) => {
       reply_to_send(edit state, tx, recipient, new.text, plan) catch StalePlan {} {
         tx.rollback()  // This lets the request write again.
         fail error.conflict(code: stale_plan)
       }
     }) catch e {
-      if e.client_code() == stale_plan { continue }
-      fail e
+      if e.client_code() != stale_plan { fail e }
+      plan = planning.new_plan(request, caller.id, recipient)
+      continue
     }
   }
 }

@@ -10,15 +10,19 @@ import ./trust { Search }
 // handler that carries it from the search to the change can't let it show.
 pub type Plan { search: Search? }
 
+pub fn Plan.without_search() -> Plan { Plan { search: none } }
+
+// Whether this is a stranger's first message, which its sender knows already.
+pub fn needs_path(state: State, sender: Str, recipient: Str) -> Bool {
+  sender != recipient
+    and not state.friends.are_friends(sender, recipient)
+    and not state.conversations.has(Pair.of(sender, recipient))
+}
+
 // A search may cover much of the network, so it's made before the change that sends the message,
 // where other writers would have to wait for it.
 pub fn plan_for(state: State, sender: Str, recipient: Str) -> Plan {
-  if sender == recipient
-      or state.friends.are_friends(sender, recipient)
-      or state.conversations.has(Pair.of(sender, recipient)) {
-    return Plan { search: none }
-  }
-
+  if not needs_path(state, sender, recipient) { return Plan.without_search() }
   Plan { search: state.trust.search(state.friends, sender, recipient) }
 }
 
