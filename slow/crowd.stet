@@ -1,0 +1,51 @@
+// Checks that a crowd's long searches don't hold up other members. It needs the machine to itself,
+// so it isn't in test/. README.md says how to run it.
+import exec
+import settings
+import tasks
+import web
+import /test/client { Member, join, make_group, start }
+
+const group_size = 280
+
+fn expect_prompt<E>(what: Str, request: fn() fails E) fails E {
+  began = Clock.monotonic()
+  request()
+  taken = Clock.monotonic() - began
+  if taken > 500ms { panic("{what} took {taken}") }
+}
+
+// Every sender writes to every recipient, and carries on if they're turned away.
+fn flood(senders: [Member], recipients: [Member]) {
+  tasks.each_index(
+    senders.size,
+    at => for recipient in recipients {
+      if tasks.is_canceled() { return }
+      senders[at].write_to(recipient.name, "hello") catch _ {}
+    },
+  )
+}
+
+fn main() {
+  url = settings.url("URL") else panic("URL isn't set")
+  var api = web.Client { site: web.site(url) }, server = start()
+  (ann, bo) = (join(api, "ann"), join(api, "bo"))
+  strangers = List.filled_by(10, at => join(api, "stranger{at}"))
+  ann.befriend(bo)
+  for stranger in strangers { stranger.befriend(bo) }
+
+  // No path leads from one group to the other, and a search has to read a whole one to find that
+  // out.
+  (left, right) = (make_group(api, "left", group_size), make_group(api, "right", group_size))
+  tasks.cancel_when(
+    () => for stranger in strangers {
+      _ = tasks.sleep(500ms)
+      expect_prompt("a message to a friend's friend", () => stranger.write_to("ann", "hello"))
+    },
+    () => {
+      _ = tasks.all(() => flood(left, right), () => flood(right, left))
+    },
+  )
+
+  _ = exec.stop(server, :kill, 0s)
+}
