@@ -29,7 +29,7 @@ fn flood(senders: [Member], recipients: [Member]) {
 fn main() {
   url = settings.url("URL") else panic("URL isn't set")
   var api = web.Client { site: web.site(url) }, server = start()
-  (ann, bo) = (join(api, "ann"), join(api, "bo"))
+  (ann, bo, _) = (join(api, "ann"), join(api, "bo"), join(api, "loner"))
   strangers = List.filled_by(10, at => join(api, "stranger{at}"))
   ann.befriend(bo)
   for stranger in strangers { stranger.befriend(bo) }
@@ -41,6 +41,11 @@ fn main() {
     () => for stranger in strangers {
       _ = tasks.sleep(500ms)
       expect_prompt("a message to a friend's friend", () => stranger.write_to("ann", "hello"))
+      expect_prompt("a message with no path", () => stranger.write_to("loner", "hello"))
+      expect_prompt("a message to a friend", () => stranger.write_to("bo", "hello"))
+      expect_prompt("an answer", () => ann.write_to(stranger.name, "hello"))
+      expect_prompt("a new friendship", () => ann.befriend(stranger))
+      expect_prompt("a folder", () => { _ = ann.call("GET", "/conversations") })
     },
     () => {
       _ = tasks.all(() => flood(left, right), () => flood(right, left))

@@ -12,11 +12,13 @@ import server/http
 import server/members
 import server/saved_state
 import server/saved_state_disk
+import server/slots
 import ./accounts
 import ./bounds
 import ./conversations { Conversations }
 import ./friend_routes
 import ./message_routes
+import ./messaging
 import ./moderation
 import ./privacy
 import ./state { database }
@@ -24,6 +26,9 @@ import ./state { database }
 // Conversations are only read by the two handlers that are proved to read the caller's own.
 claim never uses Conversations.in_folder except [message_routes.list_folder]
 claim never uses Conversations.messages_between except [message_routes.list_messages]
+
+// A search of any length is only made while holding a slot, so that they can't take every core.
+claim before messaging.plan_for(_, _, _) inside slots.run_when_free { true }
 
 fn add_routes(edit router: http.Router<Text>) {
   accounts.add_routes(edit router)
