@@ -14,4 +14,4 @@ limits src/main.stet
   only src/moderation may use src/conversations.Conversations.is_reported_by_recipient
   only src/moderation may use src/shortages.Shortages.worst
   // A search's time would show its path, so src/planning.stet runs every one.
-  only src/planning may use src/messaging.plan_for
+  only src/planning may use src/messaging.plan_for, src/messaging.quick_plan_for

@@ -31,6 +31,8 @@ pub fn Friends.of(self, member: Str) -> List<Text> {
   @links.all().under(member).keys().map(((_, friend)) => friend)
 }
 
+pub fn Friends.count_of(self, member: Str) -> Int { @links.count_under(member) }
+
 // How someone else stands to a member. An incoming request is one that the member has received.
 pub type Relation = friend | incoming | outgoing
 

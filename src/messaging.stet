@@ -23,7 +23,26 @@ pub fn needs_path(state: State, sender: Str, recipient: Str) -> Bool {
 // where other writers would have to wait for it.
 pub fn plan_for(state: State, sender: Str, recipient: Str) -> Plan {
   if not needs_path(state, sender, recipient) { return Plan.without_search() }
-  Plan { search: state.trust.search(state.friends, sender, recipient) }
+  Plan { search: state.trust.search(sender, recipient, member => state.friends.of(member)) }
+}
+
+data TooLong {}
+
+// Returns the same plan, or none if the lists of friends that its search has to read have more than
+// `max_names` between them.
+pub fn quick_plan_for(state: State, sender: Str, recipient: Str, max_names: Size) -> Plan? {
+  if not needs_path(state, sender, recipient) { return Plan.without_search() }
+
+  var names = 0
+  search = state.trust.search(sender, recipient, member => {
+    names += state.friends.count_of(member)
+    if names > max_names { fail TooLong {} }
+    state.friends.of(member)
+  }) catch TooLong {} {
+    return none
+  }
+
+  Plan { search }
 }
 
 // The state has changed since the plan was made, as when another message took the last unit.

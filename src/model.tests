@@ -117,6 +117,11 @@ fn World.change(
 
 fn World.write(edit self, from: Int, to: Int) {
   plan = messaging.plan_for(@state, "{from}", "{to}")
+  expect messaging.quick_plan_for(@state, "{from}", "{to}", 1_000) == plan
+  for max_names in [0, 3, 10] {
+    expect (messaging.quick_plan_for(@state, "{from}", "{to}", max_names) else plan) == plan
+  }
+
   before = copy @state
   is_sent = @change(from, (state, tx) => {
     _ = messaging.send(edit state, tx, "{to}", "hi", plan) catch messaging.StalePlan {} {
@@ -132,7 +137,7 @@ fn World.write(edit self, from: Int, to: Int) {
   if @model.friends.has((from, to)) { @model.open_both_ways(from, to) }
   if @model.open.has((from, to)) { return }
 
-  search = before.trust.search(before.friends, "{from}", "{to}")
+  search = before.trust.search("{from}", "{to}", member => before.friends.of(member))
   distance = @model.distance(from, to)
   expect (search is :free(_)) == (distance is not none)
   expect @state.conversations.is_admitted(Pair.of("{from}", "{to}")) == (distance is not none)

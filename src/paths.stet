@@ -11,10 +11,10 @@ fn Half.new(end: Str) -> Half {
 }
 
 // Goes one step farther, and stops at the first member whom the other half has reached too.
-fn Half.advance(
+fn Half.advance<E>(
   edit self,
   other: Half,
-  neighbors: fn(Str) -> List<Text>,
+  neighbors: fn(Str) -> List<Text> fails E,
   may_cross: fn(Str, Str) -> Bool,
 ) -> Text? {
   for member in replace(edit @frontier, []) {
@@ -41,11 +41,11 @@ fn Half.way_back(self, member: Str) -> List<Text> {
 //
 // It searches from both ends, always on the side with fewer members to visit. So it sees little of
 // a large network, and gives up quickly if either end is cut off.
-pub fn shortest(
+pub fn shortest<E>(
   start: Str,
   goal: Str,
   max_steps: Size,
-  neighbors: fn(Str) -> List<Text>,
+  neighbors: fn(Str) -> List<Text> fails E,
   may_cross: fn(Str, Str) -> Bool,
 ) -> List<Text>? {
   require start != goal

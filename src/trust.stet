@@ -73,9 +73,14 @@ pub type Search = free(ShortPath) | no_path(bottlenecks: List<Pair>)
 
 // Looks for a shortest path on which every friendship has a unit to spare. It ignores the
 // reservations at first, since that's quicker and usually settles it.
-pub fn Trust.search(self, friends: Friends, sender: Str, recipient: Str) -> Search {
-  direct = paths.shortest(sender, recipient, max_hops, member => friends.of(member), (_, _) => true)
-    else return :no_path([])
+pub fn Trust.search<E>(
+  self,
+  sender: Str,
+  recipient: Str,
+  friends_of: fn(Str) -> List<Text> fails E,
+) -> Search {
+  direct =
+    paths.shortest(sender, recipient, max_hops, friends_of, (_, _) => true) else return :no_path([])
   bottlenecks = hops(direct).filter(hop => not @has_room(hop))
   if bottlenecks.is_empty() { return :free(direct) }
 
@@ -83,7 +88,7 @@ pub fn Trust.search(self, friends: Friends, sender: Str, recipient: Str) -> Sear
     sender,
     recipient,
     max_hops,
-    member => friends.of(member),
+    friends_of,
     (one, other) => @has_room(Pair.of(one, other)),
   )
 

@@ -27,6 +27,15 @@ fn main() {
   mal = join(api, "mal")
   mal.befriend(near[0])
   (to_near, to_far) = (quickest(mal, near[1..=tries]), quickest(mal, far[1..=tries]))
+
+  // A search as long as that still finds a path, once there is one.
+  line = List.filled_by(4, at => join(api, "link{at}"))
+  for at in 1..line.size { line[at - 1].befriend(line[at]) }
+  near[20].befriend(line[0])
+  far[20].befriend(line[3])
+  near[30].write_to(far[30].name, "hello")
+  inbox = far[30].call("GET", "/conversations").at("conversations").items().list().size
+  if inbox != 1 { panic("a message with a long search missed the inbox") }
   _ = exec.stop(server, :kill, 0s)
 
   if max(to_near, to_far) > min(to_near, to_far) * 5 / 4 {
