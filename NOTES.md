@@ -41,7 +41,7 @@
   can still be accepted.
 - A stranger's first message takes a quarter of a second to send, so that its search can't be timed.
 - Searches that read more than 10,000 names from lists of friends run one at a time. A first message
-  that waits 20 seconds for its turn gets 503 `busy`, and isn't sent.
+  that finds 64 of them queued, or waits 20 seconds for its turn, gets 503 `busy` and isn't sent.
 - A sender finds their unanswered first message in `sent`. A second one gets 409 `not_accepted`.
 - If a waiting sender and their recipient become friends, the sender can write again. The first
   message's units stay reserved until the recipient accepts or answers, or the 90 days end.

@@ -13,6 +13,9 @@ const planning_time = 250ms
 // A search that reads this many names takes a millisecond or two.
 const quick_search_names = 10_000
 
+// Each long search that's waiting is an open request, and the server only has room for so many.
+const queue = slots.Limit { name: "queued searches", max_per_key: 64 }
+
 // A stranger's first message takes `planning_time`, whatever its search finds. The wait comes
 // before the change, since the sender can see when that's made.
 pub fn first_plan(request: Request, sender: Str, recipient: Str) -> Plan {
@@ -21,22 +24,34 @@ pub fn first_plan(request: Request, sender: Str, recipient: Str) -> Plan {
 }
 
 // The sleep starts first. One for just the time that's left would be rounded to a millisecond, and
-// so show the rest.
-fn in_planning_time<T: Owned, E>(work: fn() -> T fails E) -> T fails E {
-  (done, _) = tasks.all(() => work(), () => tasks.sleep(planning_time))
-  done
+// so show the rest. A failure waits for it too.
+fn in_planning_time<T: Owned>(work: fn() -> T fails error.Error) -> T {
+  (outcome, _) = tasks.all(
+    () => Outcome<T>.done(work() catch e { return :failed(e) }),
+    () => tasks.sleep(planning_time),
+  )
+
+  match take outcome {
+    :done(value) => value
+    :failed(e) => fail e
+  }
 }
+
+type Outcome<T> = done(T) | failed(error.Error)
 
 // This replaces a stale plan. It doesn't wait again, which would tell the sender that they'd had a
 // path and lost it.
 pub fn new_plan(request: Request, sender: Str, recipient: Str) -> Plan {
-  messaging.quick_plan_for(database.state(), sender, recipient, quick_search_names)
-    else slow_plan(request, sender, recipient)
+  messaging.quick_plan_for(database.state(), sender, recipient, quick_search_names) else in_turn(
+    () => database.read(request, state => messaging.plan_for(state, sender, recipient))
+  )
 }
 
 // Fake accounts can make their own searches as long as they like, so long ones run one at a time.
-fn slow_plan(request: Request, sender: Str, recipient: Str) -> Plan {
-  slots.run_when_free("long searches", () => 1, 20s, () => {
-    database.read(request, state => messaging.plan_for(state, sender, recipient))
-  }) else fail error.with_retry_after(error.unavailable(code: "busy"), 20s)
+fn in_turn<T>(search: fn() -> T fails error.Error) -> T {
+  slots.try_run(queue, "", () => {
+    slots.run_when_free("long searches", () => 1, 20s, search) else fail busy()
+  }) else fail busy()
 }
+
+fn busy() -> error.Error { error.with_retry_after(error.unavailable(code: "busy"), 5s) }

@@ -9,6 +9,33 @@ test "the time that a search takes is part of the wait, and isn't added to it" {
   expect Clock.monotonic() - began == 250ms
 }
 
+fn refuse() -> Bool { fail busy() }
+
+test "a search that's turned away takes the same time" {
+  began = Clock.monotonic()
+  expect in_planning_time(() => refuse()) fails error.Error { status: 503, .. }
+  expect Clock.monotonic() - began == 250ms
+}
+
+// Returns when each search ended, for those that weren't turned away.
+fn search_at_once(count: Size, search_time: Duration) -> List<Duration> {
+  began = Clock.monotonic()
+  ends = tasks.map_index(count, _ => {
+    _ = in_turn(() => tasks.sleep(search_time)) catch error.Error { status: 503, .. } {
+      return none
+    }
+
+    some(Clock.monotonic() - began)
+  })
+
+  ends.filter_map(end => end).sorted()
+}
+
+test "long searches take turns, and are turned away if 64 are queued or they wait too long" {
+  expect search_at_once(70, 100ms) == List.filled_by(64, at => 100ms * (at + 1))
+  expect search_at_once(5, 15s) == [15s, 30s]
+}
+
 fn State.befriend(edit self, one: Str, other: Str) {
   _ = @friends.ask(saved_state.fake_tx(one, Moment.epoch()), other)
   _ = @friends.ask(saved_state.fake_tx(other, Moment.epoch()), one)
