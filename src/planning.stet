@@ -28,7 +28,7 @@ pub fn first_plan(request: Request, sender: Str, recipient: Str) -> Plan {
 fn in_planning_time<T: Owned>(work: fn() -> T fails error.Error) -> T {
   (outcome, _) = tasks.all(
     () => Outcome<T>.done(work() catch e { return :failed(e) }),
-    () => tasks.sleep(planning_time),
+    () => Timer.sleep(planning_time),
   )
 
   match take outcome {
