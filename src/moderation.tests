@@ -36,6 +36,20 @@ test "moderators see which friendships hold messages back, the worst first" with
   })
 }
 
+test "a sender's own report doesn't count against their message's units" with scenarios {
+  with_server(() => {
+    town = used_up_town()
+    expect not gets_through(town.mal, town.neighbors[3])
+
+    // As a friend, Mal can open the conversation and report it while it still holds its units.
+    befriend(town.mal, town.neighbors[0])
+    expect write_to(town.mal, "n0").status() == 201
+    expect report(town.mal, "n0").status() == 204
+    expect log_in("moderator").get(shortages_path).json_at("shortages.0.units")
+      == `{"capacity":3,"reserved":3,"reported":0}`
+  })
+}
+
 test "one message can't fill the list with a long line of fake accounts" with scenarios {
   (length, listed) = each((32, 32), (33, 0))
   with_server(() => {
