@@ -9,14 +9,30 @@
 2. **How many are "a few units"?** Three for each friendship, shared by both directions.
 3. **Does a request ever move to the inbox when trust comes free?** No, it waits for its recipient.
    Otherwise a queue of fake accounts would take every unit as soon as it was freed.
-4. **What if the sender also owns the account that receives?** Then they see which folder the
-   message landed in, and so whether some path had room. No design can hide that. They're never
-   shown a path.
+4. **May a sender with several accounts work out part of a path?** The spec says that senders never
+   learn it, and they're never shown one. But by writing to their own accounts and seeing which
+   folder that lands in, they can count the free units on their own friendships. That tells them
+   whether an earlier message had a path, and which friend it went through. It can't be hidden
+   while recipients see their folders and units are counted exactly.
 5. **Can an account or a message be deleted?** The spec doesn't ask for it, so not yet. Whoever adds
    it has to leave a deleted sender's reservations in place, or fake accounts could be recycled.
 6. **How long may a path be?** The spec doesn't say. Here it's 32 friendships, and a message from
    farther away waits in requests. With no limit, a line of fake accounts can make each message
    hold up everyone else's.
+7. **Is it enough to hide a search's time behind a fixed wait?** A first message's time still shows
+   a search that takes or queues for longer than the wait, and one that's made again because its
+   path was taken meanwhile. A sender can bring that about by sending four at once. Saving a path
+   also takes up to 0.1 ms. To hide it all, a job would have to place each message after the reply,
+   and a flood could then delay everyone's first messages.
+8. **Should a crowd be able to crowd the moderators' list?** Fake accounts can fill their own
+   friendships, and push those to the top. The list could count only friendships with reported
+   units, but would then miss trust that's tied up by silence.
+9. **How much may one account store?** Only its rate is limited: about 230 MB of messages a day. One
+   address can sign up 600 accounts an hour, so a crowd can fill the disk, which stops everyone's
+   writes. A quota would need a way to delete messages (5).
+10. **How is a moderator removed?** There's no way yet. A new `MODERATOR_NAME` adds one and leaves
+    the old one, and a new `MODERATOR_PASSWORD` is ignored. Nobody else can change a password
+    either.
 
 ## Rules that must always hold
 1. None of my friendships ever carries more reservations than its capacity.

@@ -12,7 +12,8 @@ stet build
 MODERATOR_NAME=mod MODERATOR_PASSWORD='choose a long one' tmp/main
 ```
 It listens on `HOST` and `PORT` (127.0.0.1:8080), and keeps its data in the folder `DATA` (data).
-To serve it under a domain name, list that in `HOSTS`, and put a proxy with TLS in front.
+To serve it under a domain name, list that in `HOSTS`, put a proxy with TLS in front, and set
+`STET_BEHIND_PROXY=https`. Without that, everyone shares one address's 600 sign-ups an hour.
 
 Here Ann writes to Cy, who is a friend of her friend Bo:
 ```sh
@@ -66,11 +67,16 @@ These are in src/state.stet and src/bounds.stet.
   or withdraws another's report.
 
 ### That valid requests work
-These are in src/messaging.stet. They begin once a request's sign-in, rate, name and text have passed.
+These are in src/messaging.stet. They begin once a request's sign-in, rate, name and text have
+passed, and its search has had a turn.
 - A message is refused only if it's to its own sender, they have the conversation reported, or it's
   a stranger's second. A first message is admitted if the path that was found still has room.
 - A recipient can always accept or answer, unless they have the conversation reported. Each
   friendship of its path then has a unit to spare, as it does when the job ends a hold that's due.
+
+### That long searches are held to a queue
+A search with no limit on its length only runs while it holds a slot (src/main.stet). That there's
+just one slot, and that the other searches are short, is only tested.
 
 ### That nobody reads another's conversation
 - A folder has just the member's own conversations that belong there, latest first, and a page of it
@@ -93,7 +99,8 @@ admitted, and other people's conversations.
 
 That stops in three places:
 - **A recipient sees which folder a stranger's first message is in,** when it arrives and when its
-  hold ends. So does a sender who owns the receiving account (NOTES.md). Moderators see counts.
+  hold ends. So does a sender who owns the receiving account, and they can use that to work out
+  part of another message's path (NOTES.md). Moderators see counts.
 - **It covers the functions that today's handlers call,** and not the handlers' own lines, which
   look up names, plan a send again, and make every response but a send's. package.stet keeps paths
   and reports from them, except for moderation's. A new write needs a case in src/privacy.stet.
@@ -103,14 +110,22 @@ That stops in three places:
 ## What's only tested
 - That the bytes sent to a sender are the same with a secret and without it, including pages and
   cursors. The scenes compare a report with silence, and a path with another, a full one and none,
-  and one goes on past day 90. How long a reply takes isn't compared.
-- That the shortest path with room is found whenever there is one, so that a send isn't planned
-  again forever. Generated histories are checked against a plain model.
+  and one goes on past day 90.
+- That a stranger's first message is saved after the same wait, whatever its search finds. NOTES.md
+  says what its time can still show. The times of other requests aren't compared.
+- That the shortest path with room is found whenever there's one of up to 32 friendships, so that a
+  send isn't planned again forever. Generated histories are checked against a plain model.
+- That a crowd's long searches don't hold up other members. The gate tests their queue, and this
+  tries the built server under load, on a quiet machine:
+  ```sh
+  PROGRAM=tmp/main DATA=$(mktemp -d) PORT=8081 URL=http://127.0.0.1:8081 stet run slow/crowd.stet
+  ```
 - That a hold lasts 90 days, and that the job which ends it runs on time.
 - That a list's pages leave nothing out, the limits on members, and what moderators see.
 - That crashes, retries and simultaneous requests lose nothing that was acknowledged.
 
 ## What's checked as it runs
 Each named rule in src/state.stet is also checked on every change, and one that breaks it saves
-nothing. Those checks only look at the rows that change. The facts in `State.is_valid` are proved to
-hold from an empty store on, and aren't checked of data that's already saved.
+nothing. One is only checked, and not proved: a message adds at most 32 to the moderators' counts.
+Those checks only look at the rows that change. The facts in `State.is_valid` are proved to hold
+from an empty store on, and aren't checked of data that's already saved.
