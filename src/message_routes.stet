@@ -110,7 +110,7 @@ fn send(caller: SignedIn<Text>, request: Request, name: Str, new: NewMessage) ->
   rate.enforce(sending, caller.id)
   recipient = id_of(database.members(), name)
 
-  // A plan only goes stale when someone else's change has been saved.
+  // A plan only goes stale when another request's change has been saved.
   var plan = planning.first_plan(request, caller.id, recipient)
   loop {
     return database.write(request, caller, (state, tx) => {

@@ -23,8 +23,8 @@ pub fn first_plan(request: Request, sender: Str, recipient: Str) -> Plan {
   in_planning_time(() => new_plan(request, sender, recipient))
 }
 
-// The sleep starts first. One for just the time that's left would be rounded to a millisecond, and
-// so show the rest. A failure waits for it too.
+// The sleep starts before the work, and a failure waits for it too. `tasks.sleep` won't do, since
+// its rounding to a millisecond would show a short search.
 fn in_planning_time<T: Owned>(work: fn() -> T fails error.Error) -> T {
   (outcome, _) = tasks.all(
     () => Outcome<T>.done(work() catch e { return :failed(e) }),
@@ -39,12 +39,12 @@ fn in_planning_time<T: Owned>(work: fn() -> T fails error.Error) -> T {
 
 type Outcome<T> = done(T) | failed(error.Error)
 
-// This replaces a stale plan. It doesn't wait again, which would tell the sender that they'd had a
-// path and lost it.
+// Plans without the wait, as when a plan has gone stale. A second wait would tell the sender that
+// they'd had a path and lost it.
 pub fn new_plan(request: Request, sender: Str, recipient: Str) -> Plan {
-  messaging.quick_plan_for(database.state(), sender, recipient, quick_search_names) else in_turn(
-    () => database.read(request, state => messaging.plan_for(state, sender, recipient))
-  )
+  quick = messaging.quick_plan_for(database.state(), sender, recipient, quick_search_names)
+  if quick is some(plan) { return plan }
+  in_turn(() => database.read(request, state => messaging.plan_for(state, sender, recipient)))
 }
 
 // Fake accounts can make their own searches as long as they like, so long ones run one at a time.
