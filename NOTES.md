@@ -1,38 +1,26 @@
 # Notes
 
 ## Open questions about the spec
-1. **How long does a message that nobody answers keep its units?** The spec doesn't say. Here it's
-   90 days from sending, exactly as long as a reported one. If silence freed them sooner, a sender
-   could write to a second account of their own, see that the units were still tied up, and so
-   learn of the report. The price: someone who never reads their inbox ties up their friends' trust
-   for 90 days, and a late report doesn't start the 90 days again.
-2. **How many are "a few units"?** Three for each friendship, shared by both directions.
-3. **Does a request ever move to the inbox when trust comes free?** No, it waits for its recipient.
+None.
+
+### Settled by the owner
+1. **A message that nobody answers keeps its units for 90 days from sending,** exactly as long as a
+   reported one. If silence freed them sooner, a sender could write to a second account of their
+   own, see that the units were still tied up, and so learn of the report. The price: someone who
+   never reads their inbox ties up their friends' trust for 90 days, and a late report doesn't start
+   the 90 days again.
+2. **"A few units" is three** for each friendship, shared by both directions.
+3. **A request never moves to the inbox when trust comes free.** It waits for its recipient.
    Otherwise a queue of fake accounts would take every unit as soon as it was freed.
-4. **May a sender with several accounts work out part of a path?** The spec says that senders never
-   learn it, and they're never shown one. But by writing to their own accounts and seeing which
-   folder that lands in, they can count the free units on their own friendships. That tells them
-   whether an earlier message had a path, and which friend it went through. It can't be hidden
-   while recipients see their folders and units are counted exactly.
-5. **Can an account or a message be deleted?** The spec doesn't ask for it, so not yet. Whoever adds
-   it has to leave a deleted sender's reservations in place, or fake accounts could be recycled.
-6. **How long may a path be?** The spec doesn't say. Here it's 32 friendships, and a message from
-   farther away waits in requests. With no limit, a line of fake accounts can make each message
-   hold up everyone else's.
-7. **Is it enough to hide a search's time behind a fixed wait?** A first message's time still shows
-   a search that takes or queues for longer than the wait, and one that's made again because its
-   path was taken meanwhile. A sender can bring that about by sending four at once. Saving a path
-   also takes up to 0.1 ms. To hide it all, a job would have to place each message after the reply,
-   and a flood could then delay everyone's first messages.
-8. **Should a crowd be able to crowd the moderators' list?** Fake accounts can fill their own
-   friendships, and push those to the top. The list could count only friendships with reported
-   units, but would then miss trust that's tied up by silence.
-9. **How much may one account store?** Only its rate is limited: about 230 MB of messages a day. One
-   address can sign up 600 accounts an hour, so a crowd can fill the disk, which stops everyone's
-   writes. A quota would need a way to delete messages (5).
-10. **How is a moderator removed?** There's no way yet. A new `MODERATOR_NAME` adds one and leaves
-    the old one, and a new `MODERATOR_PASSWORD` is ignored. Nobody else can change a password
-    either.
+4. **A sender with several accounts may work out part of a path,** as README.md says. That can't be
+   hidden while recipients see their folders and units are counted exactly.
+5. **Neither an account nor a message can be deleted.** Whoever adds that has to leave a deleted
+   sender's reservations in place, or fake accounts could be recycled.
+6. **A path has at most 32 friendships,** and a message from farther away waits in requests. With no
+   limit, a line of fake accounts can make each message hold up everyone else's.
+7. **A fixed wait is enough to hide a search's time.** README.md says what a reply's time can still
+   show. To hide it all, a job would have to place each message after the reply, and a flood could
+   then delay everyone's first messages.
 
 ## Rules that must always hold
 1. None of my friendships ever carries more reservations than its capacity.
@@ -48,6 +36,10 @@
 7. Only the two of us can read our conversation, and nobody can write in my name.
 8. An open conversation stays open, and a request only reaches my inbox once it's open.
 9. One message reserves, or is counted as held back by, at most 32 friendships.
+10. Once I change my password, or a moderator is removed, no earlier token or password works, even
+    after a crash. A removed moderator never comes back, even as an ordinary member.
+11. Whether my message fits my allowance depends only on what I sent and when, so it tells me
+    nothing of a path or a report.
 
 ## Other rules
 - Friends write to each other without using trust, and an open conversation stays open if the
@@ -71,4 +63,8 @@
   They shouldn't have a second account either, which the server can't check.
 - A member can have 5,000 friends and 1,000 unanswered friend requests of their own, and can send
   600 messages an hour.
+- A member's allowance is 1,000,000 bytes of text, and comes back evenly over 24 hours. A message
+  that doesn't fit gets 429 `too_many`, changes nothing, and uses none of it.
+- Moderators can list just the rows that have one member at an end.
+- The server doesn't start if `REMOVE_MODERATOR` is an ordinary member's name, or nobody's.
 - Names are public, and can't contain @.

@@ -4,7 +4,7 @@ three units of trust. A first message to a stranger reserves one on every friend
 between them, and goes to their inbox. If no path has room, it waits in their requests. Accepting or
 answering it frees the units. A report, or silence, leaves them tied up for 90 days from sending.
 
-NOTES.md has the open questions and the finer rules.
+NOTES.md has the questions about the spec, and the finer rules.
 
 ## Running it
 ```sh
@@ -99,8 +99,9 @@ admitted, and other people's conversations.
 
 That stops in three places:
 - **A recipient sees which folder a stranger's first message is in,** when it arrives and when its
-  hold ends. So does a sender who owns the receiving account, and they can use that to work out
-  part of another message's path (NOTES.md). Moderators see counts.
+  hold ends. So a sender who writes to second accounts of their own can count the free units on
+  their own friendships. That tells them whether an earlier message had a path, and which friend it
+  went through. Moderators see counts.
 - **It covers the functions that today's handlers call,** and not the handlers' own lines, which
   look up names, plan a send again, and make every response but a send's. package.stet keeps paths
   and reports from them, except for moderation's. A new write needs a case in src/privacy.stet.
@@ -111,8 +112,10 @@ That stops in three places:
 - That the bytes sent to a sender are the same with a secret and without it, including pages and
   cursors. The scenes compare a report with silence, and a path with another, a full one and none,
   and one goes on past day 90.
-- That a stranger's first message is saved after the same wait, whatever its search finds. NOTES.md
-  says what its time can still show. The times of other requests aren't compared.
+- That a stranger's first message is saved after the same wait, whatever its search finds. Its time
+  still shows a search that takes or queues for longer than the wait, and one that's made again
+  because its path was taken meanwhile, which a sender can bring about by sending four at once.
+  Saving a path also takes up to 0.1 ms. The times of other requests aren't compared.
 - That the shortest path with room is found whenever there's one of up to 32 friendships, so that a
   send isn't planned again forever. Generated histories are checked against a plain model.
 - That a crowd's long searches don't hold up other members. The gate tests their queue, and this
