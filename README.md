@@ -32,6 +32,7 @@ call $cy POST /conversations/ann/accept
 |-|-|
 | `POST /join`, `POST /login` | Take a `name` and a `password`, and return a bearer `token` |
 | `POST /logout` | Ends the session |
+| `POST /password` | Takes an `old_password` and a `new_password`, ends all of the account's sessions, and returns a new `token` |
 | `PUT /friends/:name` | Asks for a friendship, which begins once both have asked |
 | `DELETE /friends/:name` | Ends a friendship, or withdraws or declines a request |
 | `GET /friends?relation=` | Lists `friend` (the default), `incoming` or `outgoing` |

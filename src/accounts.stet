@@ -1,6 +1,8 @@
-// Signing up and logging in.
+// Signing up, logging in and changing a password.
 import error
 import json { Json }
+import unicode
+import server/account
 import server/http { Anyone, NoLimit, Request, Response, SignedIn }
 import server/members
 import server/verbs { Verbs }
@@ -16,6 +18,7 @@ pub fn add_routes(edit router: http.Router<Text>) {
   router.with(members.slow, group => {
     group.write("POST /join", join)
     group.write("POST /login", log_in)
+    group.write("POST /password", replace_password)
   })
 }
 
@@ -28,13 +31,13 @@ pub fn name_of(everyone: members.Members, id: Str) -> Text {
   everyone.get(id)?.name else panic("accounts are never removed")
 }
 
-data Joined is Json { name: Text }
+data Named is Json { name: Text }
 
 fn join(_: Anyone<NoLimit>, request: Request) -> Response {
   members.sign_up_and_log_in(request, members.login_in(request, "name"), database, (_, member) => {
     // The library takes such a name for an unconfirmed address, which `id_of` would never find.
     error.check(not member.name.contains("@"), "a name can't contain @", code: "bad_name")
-    http.json_of(201, Joined { name: member.name })
+    http.json_of(201, Named { name: member.name })
   })
 }
 
@@ -44,4 +47,21 @@ fn log_in(_: Anyone<NoLimit>, request: Request) -> Response {
 
 fn log_out(caller: SignedIn<Text>, request: Request) -> Response {
   members.log_out(request, caller, database)
+}
+
+fn replace_password(caller: SignedIn<Text>, request: Request) -> Response {
+  old_password = account.password_in(request, "old_password")
+  new_password = account.password_in(request, "new_password")
+  members.new_password(request, caller, old_password, new_password, database, (_, member) => {
+    refuse_name_as_password(request, member.name)
+    http.json_of(200, Named { name: member.name })
+  })
+}
+
+// The library only applies this rule to someone who's joining.
+fn refuse_name_as_password(request: Request, name: Str) {
+  // A password may have a NUL, which `text_in` refuses and no name has.
+  typed = account.text_in(request, "new_password") catch error.Error { status: 400, .. } { return }
+  is_name = unicode.name_key(typed) == unicode.name_key(name)
+  error.check(not is_name, "the password can't be your name", code: "bad_password")
 }

@@ -1,5 +1,7 @@
-import server/scenarios { anonymous }
-import ./scenes { sign_up, with_server }
+import json
+import tasks
+import server/scenarios { Reply, TestClient, anonymous, as_user, power_loss, start }
+import ./scenes { change_password, sign_up, with_server }
 
 test "a member can log out and in again" with scenarios {
   with_server(() => {
@@ -13,5 +15,147 @@ test "a member can log out and in again" with scenarios {
 test "a name that nobody could write to is refused" with scenarios {
   with_server(() => {
     expect anonymous().post("/join", `{"name":"a@b.org","password":"a long one"}`).status() == 400
+  })
+}
+
+fn post_login(path: Str, name: Str, password: Str, client: TestClient = anonymous()) -> Reply {
+  client.post(path, json.object().put("name", name).put("password", password).finish())
+}
+
+fn inbox_status(client: TestClient) -> Int { client.get("/conversations").status() }
+
+test "a new password ends the old one and every earlier token, for good" with scenarios {
+  (name, is_form) = (each("ann", "moderator"), each(true, false))
+  with_server(() => {
+    (_, bo) = (sign_up("ann"), sign_up("bo"))
+    (first, second) = (scenes.log_in(name), scenes.log_in(name))
+    reply = if is_form {
+      first.post("/password", "old_password={name}+password&new_password=a+new+secret", :form)
+    } else {
+      change_password(first, "{name} password", "a new secret")
+    }
+
+    expect reply.status() == 200
+    for is_restarted in [false, true] {
+      if is_restarted {
+        power_loss()
+        start([])  // MODERATOR_PASSWORD still has the moderator's old password.
+      }
+
+      expect inbox_status(first) == 401 and inbox_status(second) == 401
+      expect inbox_status(as_user(name).with_login(reply)) == 200 and inbox_status(bo) == 200
+      expect post_login("/login", name, "{name} password").status() == 401
+      expect post_login("/login", name, "a new secret").status() == 200
+    }
+  })
+}
+
+test "a refused change of password changes nothing" with scenarios {
+  with_server(() => {
+    bo = sign_up("bo")
+    expect change_password(anonymous(), "bo password", "a new secret").status() == 401
+    expect change_password(bo, "a wrong guess", "a new secret").status() == 403
+    expect change_password(bo, "bo password", "short").status() == 400
+    expect bo.post("/password", `{"new_password":"a new secret"}`).status() == 400
+    expect inbox_status(bo) == 200
+    expect post_login("/login", "bo", "bo password").status() == 200
+  })
+}
+
+test "a new password is refused if joining would refuse it" with scenarios {
+  name = "Bartholomew Émile"
+  password =
+    each<Text>("", "seven 7", "iloveyou", "x".repeat(4_097), name, " bARTHOLOMEW e\u{301}mile")
+  with_server(() => {
+    expect post_login("/join", name, password).status() == 400
+    member = as_user(name).with_login(post_login("/join", name, "an old secret"))
+    expect change_password(member, "an old secret", password).status() == 400
+    expect inbox_status(member) == 200
+    expect post_login("/login", name, "an old secret").status() == 200
+  })
+}
+
+test "a new password is accepted if joining would accept it" with scenarios {
+  password = each<Text>("eight 88", "x".repeat(4_096), "with a \u{0} in it", "bartholomew!")
+  with_server(() => {
+    expect post_login("/join", "ann", password).status() == 201
+    expect change_password(sign_up("bartholomew"), "bartholomew password", password).status() == 200
+    expect post_login("/login", "bartholomew", password).status() == 200
+  })
+}
+
+fn time_guesses(count: Int, status: Int, guess: fn() -> Reply) -> Duration {
+  began = Clock.monotonic()
+  for _ in 0..count { expect guess().status() == status }
+  Clock.monotonic() - began
+}
+
+test "after five wrong guesses, an old password can be tried no faster than a login"
+    with scenarios {
+  is_login = each(true, false)
+  with_server(() => {
+    bo = sign_up("bo")
+    times = [5, 4].map(count => {
+      if is_login {
+        return time_guesses(count, 401, () => post_login("/login", "bo", "a guess"))
+      }
+
+      time_guesses(count, 403, () => change_password(bo, "a guess", "a new secret"))
+    })
+
+    expect times[0] < 1s and times[1] > 5s
+  })
+}
+
+test "repeating an earlier sign-up or login gives no way back in" with scenarios {
+  path = each("/join", "/login")
+  with_server(() => {
+    if path == "/login" { _ = sign_up("ann") }
+    thief = anonymous().with_header("idempotency-key", "once")
+    ann = as_user("ann").with_login(post_login(path, "ann", "ann password", thief))
+    expect change_password(ann, "ann password", "a new secret").status() == 200
+    repeat = post_login(path, "ann", "ann password", thief)
+    expect repeat.status() == if path == "/join" { 409 } else { 401 }
+  })
+}
+
+test "whatever fails, a token from a login that races with a new password ends with the old one"
+    with scenarios {
+  set_time_limit(5m)
+  with_server(() => {
+    ann = sign_up("ann")
+    (changed, stolen) = simulate(
+      () => tasks.all(
+        () => change_password(ann, "ann password", "a new secret"),
+        () => post_login("/login", "ann", "ann password"),
+      )
+    )
+
+    power_loss()
+    start([])
+    is_changed = post_login("/login", "ann", "a new secret").status() == 200
+    if changed.end is :status(200) { expect is_changed }
+
+    earlier = if is_changed { 401 } else { 200 }
+    expect inbox_status(ann) == earlier
+    expect post_login("/login", "ann", "ann password").status() == earlier
+    if stolen.end is :status(200) {
+      expect inbox_status(as_user("thief").with_login(stolen)) == earlier
+    }
+  })
+}
+
+test "of two changes of password at once, just one is made" with scenarios {
+  with_server(() => {
+    clients = [sign_up("ann"), scenes.log_in("ann")]
+    replies = simulate(only: [], () => {
+      tasks.map_index(2, at => change_password(clients[at], "ann password", "new secret {at}"))
+    })
+
+    expect replies.count(reply => reply.status() == 200) == 1
+    for at, reply in replies {
+      is_password = post_login("/login", "ann", "new secret {at}").status() == 200
+      expect is_password == (reply.status() == 200)
+    }
   })
 }

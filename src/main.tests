@@ -4,8 +4,8 @@ import server/access_test { Customer }
 import server/request_search
 import server/scenarios { Reply, TestClient, power_loss, start }
 import ./scenes {
-  accept_from, befriend, folder, friends_of, gets_through, log_in, report, sign_up, used_up_town,
-  with_server, write_to,
+  accept_from, befriend, change_password, folder, friends_of, gets_through, log_in, report, sign_up,
+  used_up_town, with_server, write_to,
 }
 
 test "reservations, reports and shortages outlast a power failure" with scenarios {
@@ -57,7 +57,8 @@ test "when a report and an acceptance race, the unit is freed only if it's accep
 
 // A customer is a member whose own friends and conversations are in every state.
 fn set_up_customer(name: Str) -> Customer {
-  (owner, spare) = (sign_up(name), log_in(name))
+  _ = change_password(sign_up(name), "{name} password", "{name} password")
+  (owner, spare) = (log_in(name), log_in(name))
   hub = friends_of(owner, ["{name}hub"])[0]
   strangers = friends_of(hub, ["{name}0", "{name}1", "{name}2", "{name}3"])
   for stranger in strangers { _ = write_to(stranger, name, "{name} secret") }

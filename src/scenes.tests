@@ -17,6 +17,11 @@ pub fn log_in(name: Str) -> TestClient {
     .with_login(anonymous().post("/login", "name={name}&password={name}+password", :form))
 }
 
+pub fn change_password(client: TestClient, before: Str, after: Str) -> Reply {
+  body = json.object().put("old_password", before).put("new_password", after)
+  client.post("/password", body.finish())
+}
+
 pub fn befriend(one: TestClient, other: TestClient) {
   expect one.put("/friends/{other.name}", "").status() == 200
   expect other.put("/friends/{one.name}", "").text_at("relation") == "friend"
