@@ -47,6 +47,18 @@ call $cy POST /conversations/ann/accept
 A list takes a `limit` of up to 200 (50 by default), and `from`, which is the last page's `next`. A
 page of long messages may end early. A write can be retried safely with an `idempotency-key` header.
 
+### Replacing a moderator
+`MODERATOR_PASSWORD` is only a new moderator's first password, and changing the setting later does
+nothing. A moderator changes theirs with `POST /password`. A new `MODERATOR_NAME` adds a moderator
+beside the old one, so to replace one, restart with:
+```sh
+REMOVE_MODERATOR=mod MODERATOR_NAME=mod2 MODERATOR_PASSWORD='another long one' tmp/main
+```
+The new name has to be one that nobody has. Before any request is served, `mod` is shut out for
+good, whatever `MODERATOR_NAME` says then or later. Their tokens get 401, their password gets 403,
+and the name stays taken. Their friendships, conversations and reserved units stay as they are.
+`REMOVE_MODERATOR` can then be left set or dropped.
+
 ## What's proved
 The proofs take the library's store and sign-in on trust, and say nothing of a request that panics.
 

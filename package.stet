@@ -15,3 +15,7 @@ limits src/main.stet
   only src/moderation may use src/shortages.Shortages.worst
   // A search's time would show its path, so src/planning.stet runs every one.
   only src/planning may use src/messaging.plan_for, src/messaging.quick_plan_for
+  // A removed moderator stays shut out, with their role and their name.
+  only src/accounts may use members.allowed_by_app
+  only src/main may use src/accounts.remove_moderator
+  nobody may use members.enable, members.set_role, members.set_name, members.remove_account

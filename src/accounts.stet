@@ -1,10 +1,12 @@
-// Signing up, logging in and changing a password.
+// Signing up, logging in, changing a password and removing a moderator.
 import error
 import json { Json }
+import settings
 import unicode
 import server/account
 import server/http { Anyone, NoLimit, Request, Response, SignedIn }
 import server/members
+import server/rules
 import server/verbs { Verbs }
 import ./state { database }
 
@@ -64,4 +66,19 @@ fn refuse_name_as_password(request: Request, name: Str) {
   typed = account.text_in(request, "new_password") catch error.Error { status: 400, .. } { return }
   is_name = unicode.name_key(typed) == unicode.name_key(name)
   error.check(not is_name, "the password can't be your name", code: "bad_password")
+}
+
+// Shuts out the moderator whom REMOVE_MODERATOR names. Their account stays, and so keeps the name
+// taken. package.stet lets no code enable it again, or change its role.
+pub fn remove_moderator(name: Str) {
+  database.change(rules.no_caller(), (_, tx) => {
+    member = tx.members.by_name(name)
+      else fail settings.invalid("REMOVE_MODERATOR", "nobody has that name")
+    if member.role < moderator_role {
+      fail settings.invalid("REMOVE_MODERATOR", "that's an ordinary member, and not a moderator")
+    }
+
+    tx.allow_when_full()
+    members.disable(edit tx, member.id, members.allowed_by_app(), database)
+  })
 }

@@ -1,7 +1,11 @@
 import json
 import tasks
-import server/scenarios { Reply, TestClient, anonymous, as_user, power_loss, start }
-import ./scenes { change_password, sign_up, with_server }
+import server/scenarios {
+  Reply, TestClient, anonymous, as_user, power_loss, run_command, send_sigterm, start,
+}
+import ./scenes {
+  change_password, folder, friends_of, gets_through, sign_up, with_server, write_to,
+}
 
 test "a member can log out and in again" with scenarios {
   with_server(() => {
@@ -157,5 +161,85 @@ test "of two changes of password at once, just one is made" with scenarios {
       is_password = post_login("/login", "ann", "new secret {at}").status() == 200
       expect is_password == (reply.status() == 200)
     }
+  })
+}
+
+fn list_status(client: TestClient) -> Int { client.get("/moderation/shortages").status() }
+
+fn expect_shut_out(moderator: TestClient) {
+  expect list_status(moderator) == 401 and inbox_status(moderator) == 401
+  expect post_login("/login", moderator.name, "{moderator.name} password").status() == 403
+  expect post_login("/join", moderator.name, "a new secret").status() == 409
+}
+
+test "a moderator who's been replaced is shut out for good" with scenarios {
+  with_server(() => {
+    moderator = scenes.log_in("moderator")
+    start(["MODERATOR_NAME=mod2", "MODERATOR_PASSWORD=mod2 password", "REMOVE_MODERATOR=moderator"])
+    expect_shut_out(moderator)
+    expect list_status(scenes.log_in("mod2")) == 200
+
+    power_loss()
+    start(["MODERATOR_NAME=moderator", "REMOVE_MODERATOR="])
+    expect_shut_out(moderator)
+    expect post_login("/login", "moderator", "mod2 password").status() == 401
+    expect list_status(scenes.log_in("mod2")) == 200
+  })
+}
+
+test "a removal wins over MODERATOR_NAME, and is harmless to repeat" with scenarios {
+  (name, removed) = each(("mod", "mod"), ("mod", "MOD"), ("mod@example.com", "mod@example.com"))
+  with_server(() => {
+    start(["MODERATOR_NAME={name}", "MODERATOR_PASSWORD={name} password"])
+    moderator = scenes.log_in(name)
+    for _ in 0..2 {
+      start(["REMOVE_MODERATOR={removed}"])
+      expect_shut_out(moderator)
+    }
+  })
+}
+
+test "the server doesn't start if it's told to remove someone who isn't a moderator"
+    with scenarios {
+  (name, reason) =
+    each(("ann", "an ordinary member"), ("nobody", "nobody has"), ("mod2", "nobody has"))
+  with_server(() => {
+    ann = sign_up("ann")
+    send_sigterm()
+    refused = run_command("MODERATOR_NAME=mod2 REMOVE_MODERATOR={name}")
+    expect refused.exit_code == 2
+    expect refused.stderr.contains("REMOVE_MODERATOR") and refused.stderr.contains(reason)
+
+    start([])
+    expect inbox_status(ann) == 200
+    expect post_login("/login", "mod2", "moderator password").status() == 401
+  })
+}
+
+test "a removed moderator's friendships, conversations and units stay as they are" with scenarios {
+  with_server(() => {
+    [ann, bo, cy, di, ed] = friends_of(scenes.log_in("moderator"), ["ann", "bo", "cy", "di", "ed"])
+      else panic("there are five")
+    expect write_to(ann, "moderator", "a complaint").status() == 201
+    expect gets_through(ann, bo) and gets_through(ann, cy)
+
+    start(["MODERATOR_NAME=mod2", "MODERATOR_PASSWORD=mod2 password", "REMOVE_MODERATOR=moderator"])
+    expect ann.get("/friends").json_at("names") == `["moderator"]`
+    expect ann.get("/conversations/moderator/messages").text_at("messages.0.text") == "a complaint"
+    expect folder(bo, "inbox") == ["ann"]
+    expect gets_through(ann, di) and not gets_through(ann, ed)
+    expect scenes.log_in("mod2").get("/moderation/shortages").json_at("shortages.0.between")
+      == `["ann","moderator"]`
+  })
+}
+
+test "whatever fails, a removal has been saved by the time that the server is up" with scenarios {
+  set_time_limit(5m)
+  with_server(() => {
+    moderator = scenes.log_in("moderator")
+    simulate(() => start(["REMOVE_MODERATOR=moderator"]))
+    power_loss()
+    start(["REMOVE_MODERATOR="])
+    expect_shut_out(moderator)
   })
 }

@@ -47,12 +47,15 @@ fn main() {
   system.private_file_modes()  // so that this machine's other users can't read what it saves
   host = settings.host("HOST") else "127.0.0.1"
   port = settings.port("PORT") else 8080
+  removed_moderator = settings.text("REMOVE_MODERATOR")
 
   http_config = http.Config { max_body: 65_536, staff_role: accounts.moderator_role }
 
   // Check the settings first, since opening the data may upgrade it, and that can't be undone.
   http_config.validate(host)
   with saved_state.Store = saved_state_disk.open(database) {
+    // This comes first, so that a start which it refuses adds no moderator.
+    if removed_moderator is some(name) { accounts.remove_moderator(name) }
     members.add_admin_from_env(
       "MODERATOR_NAME",
       "MODERATOR_PASSWORD",
