@@ -41,11 +41,14 @@ call $cy POST /conversations/ann/accept
 | `GET /conversations?folder=` | Lists `inbox` (the default), `requests`, `sent` or `spam` |
 | `POST /conversations/:name/accept` | Accepts a stranger's first message |
 | `PUT /conversations/:name/report` | Reports it as spam. `DELETE` withdraws the report |
-| `GET /moderation/shortages` | For moderators: the friendships that have held back the most messages |
+| `GET /moderation/shortages?member=` | For moderators: the friendships that have held back the most messages, or just one member's |
 | `GET /healthz` | Says whether the server is ready |
 
 A list takes a `limit` of up to 200 (50 by default), and `from`, which is the last page's `next`. A
 page of long messages may end early. A write can be retried safely with an `idempotency-key` header.
+
+A crowd of fake accounts can fill the top of the moderators' list with its own friendships, since no
+order can tell fakes from real members. So when someone complains, look them up with `member=name`.
 
 ### Replacing a moderator
 `MODERATOR_PASSWORD` is only a new moderator's first password, and changing the setting later does

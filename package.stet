@@ -12,7 +12,7 @@ limits src/main.stet
   only src/messaging, src/state may use src/conversations.Conversations.has_reported
   only src/state may use src/conversations.Conversations.is_admitted
   only src/moderation may use src/conversations.Conversations.is_reported_by_recipient
-  only src/moderation may use src/shortages.Shortages.worst
+  only src/moderation may use src/shortages.Shortages.worst, src/shortages.Shortages.worst_of
   // A search's time would show its path, so src/planning.stet runs every one.
   only src/planning may use src/messaging.plan_for, src/messaging.quick_plan_for
   // A removed moderator stays shut out, with their role and their name.

@@ -4,7 +4,7 @@ import server/http { Request, Staff }
 import server/jobs
 import server/saved_state { Tx }
 import server/verbs { Verbs }
-import ./accounts { name_of }
+import ./accounts { id_of, name_of }
 import ./paging { PageSize }
 import ./pair { Pair }
 import ./shortages { Shortage }
@@ -30,7 +30,7 @@ fn units_on(state: State, friendship: Pair) -> Units {
   Units { capacity: trust.capacity, reserved: carried.size, reported }
 }
 
-data Wanted is http.Query { from: Text = "", limit: PageSize = paging.usual_size }
+data Wanted is http.Query { member: Text?, from: Text = "", limit: PageSize = paging.usual_size }
 
 data ShortageView {
   between: List<Text>,
@@ -44,8 +44,13 @@ data ShortageList { shortages: List<ShortageView>, next: Text? }
 ShortageList is Json { writes_null = true }
 
 fn list_shortages(_: Staff<Text>, request: Request, wanted: Wanted) -> ShortageList {
+  member = wanted.member.map(name => id_of(database.members(), name))
   (rows, next) = database.read(request, state => {
-    page = state.shortages.worst(wanted.from, wanted.limit)
+    page = match member {
+      some(id) => state.shortages.worst_of(id, wanted.from, wanted.limit)
+      none => state.shortages.worst(wanted.from, wanted.limit)
+    }
+
     (page.items.map(((pair, shortage)) => (pair, shortage, units_on(state, pair))), page.next)
   })
 

@@ -1,4 +1,4 @@
-import server/scenarios { anonymous, day, move_clock, wait }
+import server/scenarios { Reply, TestClient, anonymous, day, move_clock, wait }
 import ./scenes {
   accept_from, befriend, friends_of, gets_through, line_of, log_in, report, sign_up, used_up_town,
   with_server, write_to,
@@ -84,5 +84,73 @@ test "only moderators see shortages, and they can't send messages" with scenario
     expect ann.get(shortages_path).status() == 403
     expect anonymous().get(shortages_path).status() == 401
     expect write_to(log_in("moderator"), "ann").status() == 403
+  })
+}
+
+fn held_back_in(reply: Reply) -> List<Int> {
+  List.filled_by(reply.int_at("shortages.size"), at => reply.int_at("shortages.{at}.held_back"))
+}
+
+fn numbered_friends(hub: TestClient, count: Size) -> List<TestClient> {
+  List.filled_by(count, at => friends_of(hub, ["{hub.name}-{at}"])[0])
+}
+
+test "a moderator can look up a member whose row a crowd has buried" with scenarios {
+  with_server(() => {
+    (ann, bo) = (sign_up("ann"), sign_up("bo"))
+    befriend(ann, bo)
+    others = numbered_friends(bo, 8)
+    for at, other in others { expect gets_through(ann, other) == (at < 3) }
+    for other in others[..3] { expect report(other, "ann").status() == 204 }
+
+    // Nine fakes at each end of a line write to the one in its middle.
+    line = line_of(61)
+    for fake in numbered_friends(line[0], 9) + numbered_friends(line[60], 9) {
+      expect write_to(fake, line[30].name).status() == 201
+    }
+
+    moderator = log_in("moderator")
+    whole = moderator.get("{shortages_path}?limit=200")
+    expect held_back_in(whole) == List.filled(60, 6) + [5]
+    expect moderator.get("{shortages_path}?limit=200&member=").body == whole.body
+    for name in ["ann", "bo", "BO"] {
+      reply = moderator.get("{shortages_path}?member={name}")
+      expect held_back_in(reply) == [5] and reply.json_at("next") == "null"
+      expect reply.json_at("shortages.0.between") == `["ann","bo"]`
+      expect reply.json_at("shortages.0.units") == `{"capacity":3,"reserved":3,"reported":3}`
+      expect reply.json_at("shortages.0") == whole.json_at("shortages.60")
+    }
+
+    for other in others {
+      expect moderator.get("{shortages_path}?member={other.name}").json_at("shortages") == "[]"
+    }
+
+    expect moderator.get("{shortages_path}?member=nobody").status() == 404
+    for name in ["nobody", "ann"] {
+      expect ann.get("{shortages_path}?member={name}").status() == 403
+    }
+  })
+}
+
+// Gives `hub` a friendship for each of the counts, which has held back that many messages.
+fn hold_back(hub: TestClient, counts: [Int]) {
+  recipients = numbered_friends(hub, 8)
+  for count in counts {
+    sender = friends_of(hub, ["sender{count}"])[0]
+    for recipient in recipients[..3 + count] { _ = write_to(sender, recipient.name) }
+  }
+}
+
+test "a member's rows come a page at a time, the worst first" with scenarios {
+  with_server(() => {
+    hold_back(sign_up("bo"), [2, 5, 1])
+    hold_back(sign_up("cy"), [4, 3])
+    moderator = log_in("moderator")
+    expect held_back_in(moderator.get(shortages_path)) == [5, 4, 3, 2, 1]
+
+    first = moderator.get("{shortages_path}?member=bo&limit=2")
+    expect held_back_in(first) == [5, 2]
+    rest = moderator.get("{shortages_path}?member=bo&limit=2&from={first.text_at("next")}")
+    expect held_back_in(rest) == [1] and rest.json_at("next") == "null"
   })
 }

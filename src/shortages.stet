@@ -8,11 +8,13 @@ const quiet_time = 720h  // 30 days
 // How many first messages have gone to a requests folder because a friendship was full.
 pub data Shortage { count: Int, first_at: Moment, last_at: Moment }
 
-data ShortageIndexes { count: store.Index<Int>, quiet: store.Due }
+data ShortageIndexes { count: store.Index<Int>, member: store.Index<(Text, Int)>, quiet: store.Due }
 
 ShortageIndexes is store.Indexes<Pair, Shortage> {
-  fn add_keys(edit self, _friendship: Pair, shortage: Shortage) {
+  fn add_keys(edit self, friendship: Pair, shortage: Shortage) {
     @count.add(shortage.count)
+    @member.add((friendship.low, shortage.count))
+    @member.add((friendship.high, shortage.count))
     @quiet.add(shortage.last_at + quiet_time)
   }
 }
@@ -34,6 +36,15 @@ pub fn Shortages.record(edit self, now: Moment, friendship: Pair) {
 pub fn Shortages.worst(self, cursor: Str, limit: Int) -> Page<(Pair, Shortage)> {
   @rows
     .all_by(it => it.count)
+    .reversed()
+    .page(cursor, limit, (friendship, row) => (friendship, row))
+}
+
+// The same, of just the friendships that have `member` at one end.
+pub fn Shortages.worst_of(self, member: Str, cursor: Str, limit: Int) -> Page<(Pair, Shortage)> {
+  @rows
+    .all_by(it => it.member)
+    .under(member)
     .reversed()
     .page(cursor, limit, (friendship, row) => (friendship, row))
 }
