@@ -64,7 +64,8 @@ None.
 - A member can have 5,000 friends and 1,000 unanswered friend requests of their own, and can send
   600 messages an hour.
 - A member's allowance is 1,000,000 bytes of text, and comes back evenly over 24 hours. A message
-  that doesn't fit gets 429 `too_many`, changes nothing, and uses none of it.
+  that doesn't fit gets 429 `too_many`, changes nothing, and uses none of it, though it's one
+  of the hour's 600. A send that fits and is then refused, as with 409 or 503, does use it.
 - Moderators can list just the rows that have one member at an end. An unknown name gets 404, and a
   blank `member=` gives the whole list.
 - The server doesn't start if `REMOVE_MODERATOR` is an ordinary member's name, or nobody's. That

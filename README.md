@@ -50,6 +50,17 @@ page of long messages may end early. A write can be retried safely with an `idem
 A crowd of fake accounts can fill the top of the moderators' list with its own friendships, since no
 order can tell fakes from real members. So when someone complains, look them up with `member=name`.
 
+### Watching the disk
+Each member can send 600 messages an hour, and has an allowance of 1,000,000 bytes of text in UTF-8,
+which comes back evenly over 24 hours. A message past either limit gets 429 `too_many`, with
+`retry-after`. Both start afresh at a restart.
+
+That slows a crowd, and can't stop one. An account can store 2 MB of text on its first day, and 1 MB
+a day from then on. One address can sign up 600 accounts an hour, and no message is ever deleted.
+The allowance doesn't count what's stored beside each text, nor accounts and friendships. So watch
+the free space under `DATA`, the server's memory and the rate of sign-ups, and block a crowd's
+addresses at the proxy. A full disk stops everyone's messages.
+
 ### Replacing a moderator
 `MODERATOR_PASSWORD` is only a new moderator's first password, and changing the setting later does
 nothing. A moderator changes theirs with `POST /password`. A new `MODERATOR_NAME` adds a moderator

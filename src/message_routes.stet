@@ -1,6 +1,7 @@
 // The routes for a member's own conversations. `:name` is the other member's.
 import error
 import json { Json }
+import system
 import server/http { Request, Response, SignedIn }
 import server/jobs
 import server/rate
@@ -81,8 +82,17 @@ fn list_messages(caller: SignedIn<Text>, request: Request, name: Str, wanted: Wa
   Messages { messages, next: page.next }
 }
 
-// This only limits how fast one account can fill the disk. It's trust that holds back spam.
+// These two only limit how fast one account can fill the disk. It's trust that holds back spam.
 const sending = rate.Rate { name: "messages", n: 600, per: 1h, burst: 600 }
+
+const allowance = rate.Rate {
+  name: "message bytes",
+  n: 1_000_000,
+  per: 24h,
+  burst: 1_000_000,
+  // Past any maximum, members would share counts, and a crowd could use up someone else's.
+  max_keys: system.no_limit,
+}
 
 data NewMessage is Json { text: MessageText }
 data Sent is Json { number: Int, sent_at: Moment }
@@ -109,6 +119,9 @@ fn send(caller: SignedIn<Text>, request: Request, name: Str, new: NewMessage) ->
 
   rate.enforce(sending, caller.id)
   recipient = id_of(database.members(), name)
+
+  // This comes before the search, so that nothing it finds can affect whether the message fits.
+  rate.enforce(allowance, caller.id, new.text.size)
 
   // A plan only goes stale when another request's change has been saved.
   var plan = planning.first_plan(request, caller.id, recipient)

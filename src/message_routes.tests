@@ -1,5 +1,9 @@
-import server/scenarios { wait }
-import ./scenes { accept_from, befriend, folder, sign_up, with_server, write_to }
+import tasks
+import server/scenarios { TestClient, wait }
+import ./scenes {
+  accept_from, befriend, folder, friends_of, gets_through, log_in, sign_up, used_up_town,
+  with_server, write_to,
+}
 
 test "friends write freely, and read their messages newest first" with scenarios {
   with_server(() => {
@@ -103,4 +107,109 @@ test "a folder has the latest message first, a page at a time" with scenarios {
     rest = ann.get("/conversations?from={first.text_at("next")}")
     expect rest.int_at("conversations.size") == 1 and rest.text_at("conversations.0.name") == "cy"
   })
+}
+
+const longest: Text = "😀".repeat(4_000)
+
+// Leaves about 8,000 bytes of the sender's allowance, which is half of the longest message.
+fn use_up_allowance(sender: TestClient, friend: Str) {
+  for _ in 0..62 { expect write_to(sender, friend, longest).status() == 201 }
+}
+
+test "a message that doesn't fit its sender's allowance is refused, and uses none of it"
+    with scenarios {
+  with_server(() => {
+    (ann, bo) = (sign_up("ann"), sign_up("bo"))
+    befriend(ann, bo)
+    use_up_allowance(ann, "bo")
+    refused = write_to(ann, "bo", longest)
+    expect refused.status() == 429 and refused.text_at("error") == "too_many"
+    expect write_to(log_in("ann"), "bo", longest).status() == 429
+    expect bo.get("/conversations").int_at("conversations.0.message_count") == 62
+    expect write_to(ann, "bo", "hi").int_at("number") == 63
+    expect write_to(bo, "ann", longest).status() == 201
+
+    // The missing 8,000 bytes take 691 seconds to come back, and a few of those have passed.
+    expect refused.header("retry-after").to_int() is some(seconds) and 685 <= seconds <= 692
+  })
+}
+
+test "a first message that doesn't fit reserves nothing, and can be sent later" with scenarios {
+  with_server(() => {
+    (ann, bo) = (sign_up("ann"), sign_up("bo"))
+    befriend(ann, bo)
+    [cy, di, ed] = friends_of(bo, ["cy", "di", "ed"]) else panic("there are three")
+    use_up_allowance(ann, "bo")
+    expect write_to(ann, "cy", longest).status() == 429
+    expect cy.get("/conversations/ann/messages").status() == 404
+
+    wait(1h)
+    expect write_to(ann, "cy", longest).status() == 201 and folder(cy, "inbox") == ["ann"]
+    expect gets_through(ann, di) and gets_through(ann, ed)
+  })
+}
+
+test "an answer that doesn't fit frees nothing, and other requests need no allowance"
+    with scenarios {
+  with_server(() => {
+    town = used_up_town()
+    ann = town.neighbors[0]
+    use_up_allowance(ann, "hub")
+    expect write_to(ann, "mal", longest).status() == 429
+    expect not gets_through(town.mal, town.neighbors[3])
+
+    for size in [4_000, 100, 1] {
+      while write_to(ann, "hub", "x".repeat(size)).status() == 201 {}
+    }
+
+    expect ann.get("/conversations/mal/messages").int_at("messages.size") == 1
+    expect scenes.report(ann, "mal").status() == 204
+    expect ann.delete("/conversations/mal/report").status() == 204
+    expect accept_from(ann, "mal").status() == 204
+    expect gets_through(town.mal, town.neighbors[4])
+  })
+}
+
+test "a message costs the same whichever folder it lands in" with scenarios {
+  name = each("inbox", "requests", "spam")
+  with_server(() => {
+    (hub, ann) = (sign_up("hub"), sign_up("ann"))
+    mal = friends_of(hub, ["mal"])[0]
+    if name == "inbox" { befriend(hub, ann) }
+    if name == "spam" {
+      _ = write_to(ann, "mal")
+      _ = accept_from(mal, "ann")
+      _ = scenes.report(ann, "mal")
+    }
+
+    expect write_to(mal, "ann", longest).status() == 201 and folder(ann, name) == ["mal"]
+    for _ in 0..61 { expect write_to(mal, "hub", longest).status() == 201 }
+    expect write_to(mal, "hub", "😀".repeat(2_025)).status() == 429
+    expect write_to(mal, "hub", "😀".repeat(2_000)).status() == 201
+  })
+}
+
+test "messages that are sent at once can't overdraw the allowance" with scenarios {
+  with_server(() => {
+    (ann, bo) = (sign_up("ann"), sign_up("bo"))
+    befriend(ann, bo)
+    strangers = friends_of(bo, ["a", "b", "c", "d", "e", "f"])
+    for _ in 0..58 { _ = write_to(ann, "bo", longest) }
+
+    // Four fit. One of those loses its path to the others, and isn't charged for its new plan.
+    statuses = tasks.map_index(6, at => write_to(ann, strangers[at].name, longest).status())
+    expect statuses.sorted() == [201, 201, 201, 201, 429, 429]
+  })
+}
+
+test "the allowance comes back evenly in 24 hours, and no further" {
+  (waited, bytes) = each((0h, 0), (6h, 250_000), (18h, 750_000), (24h, 1_000_000), (99h, 1_000_000))
+  expect rate.spend(allowance, "ann", 1_000_000)
+  _ = tasks.sleep(waited)
+  expect not rate.spend(allowance, "ann", bytes + 1) and rate.spend(allowance, "ann", bytes)
+}
+
+test "however large a crowd is, it can't use up another member's allowance" {
+  set_time_limit(120s)
+  for member in 0..110_000 { expect rate.spend(allowance, "{member}", 1_000_000) }
 }

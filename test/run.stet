@@ -33,11 +33,14 @@ fn main() {
   for fake in fakes { mal.befriend(fake) }
   longest = "😀".repeat(4_000)
   _ = tasks.map_index(fakes.size, at => fakes[at].write_to("ann", longest))
-  for _ in 0..largest_page { mal.write_to("ann", longest) }
 
-  // It's all really on the disk.
-  _ = exec.stop(server, :kill, 0s)
-  server = start()
+  // Each restart gives Mal a new allowance, and the last shows that it's all really on the disk.
+  for _ in 0..4 {
+    for _ in 0..largest_page / 4 { mal.write_to("ann", longest) }
+    _ = exec.stop(server, :kill, 0s)
+    server = start()
+  }
+
   expect_count(ann, "/conversations?folder=inbox", "conversations", 4)  // Mal and three fakes
   expect_count(ann, "/conversations?folder=requests&limit=200", "conversations", largest_page)
   expect_count(ann, "/conversations/mal/messages?limit=200", "messages", largest_page)
