@@ -65,7 +65,8 @@ None.
   600 messages an hour.
 - A member's allowance is 1,000,000 bytes of text, and comes back evenly over 24 hours. A message
   that doesn't fit gets 429 `too_many`, changes nothing, and uses none of it, though it's one
-  of the hour's 600. A send that fits and is then refused, as with 409 or 503, does use it.
+  of the hour's 600. A send that fits and is then refused, as with 409 or 503, does use it. A retry
+  of a saved message under its idempotency key needs none, and gets its first reply.
 - Moderators can list just the rows that have one member at an end. An unknown name gets 404, and a
   blank `member=` gives the whole list.
 - The server doesn't start if `REMOVE_MODERATOR` is an ordinary member's name, or nobody's. That

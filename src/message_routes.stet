@@ -121,13 +121,32 @@ fn send(caller: SignedIn<Text>, request: Request, name: Str, new: NewMessage) ->
   recipient = id_of(database.members(), name)
 
   // This comes before the search, so that nothing it finds can affect whether the message fits.
-  rate.enforce(allowance, caller.id, new.text.size)
+  receipt = rate.try_charge(allowance, caller.id, new.text.size) else {
+    // A repeat of a message that was saved skips this refusal, and gets its first reply.
+    refusal = rate.over_limit_error(allowance, caller.id, new.text.size)
+    return database.write(request, caller, (_, _) => fail refusal)
+  }
 
+  response = deliver(caller, request, recipient, new.text) catch e {
+    rate.commit(receipt)
+    fail e
+  }
+
+  if response.is_repeat { rate.refund(allowance, receipt) } else { rate.commit(receipt) }
+  response
+}
+
+fn deliver(
+  caller: SignedIn<Text>,
+  request: Request,
+  recipient: Str,
+  text: MessageText,
+) -> Response {
   // A plan only goes stale when another request's change has been saved.
   var plan = planning.first_plan(request, caller.id, recipient)
   loop {
     return database.write(request, caller, (state, tx) => {
-      reply_to_send(edit state, tx, recipient, new.text, plan) catch StalePlan {} {
+      reply_to_send(edit state, tx, recipient, text, plan) catch StalePlan {} {
         tx.rollback()  // This lets the request write again.
         fail error.conflict(code: stale_plan)
       }

@@ -202,6 +202,27 @@ test "messages that are sent at once can't overdraw the allowance" with scenario
   })
 }
 
+test "a retry of a saved message gets its first reply, and needs no allowance" with scenarios {
+  with_server(() => {
+    (ann, bo) = (sign_up("ann"), sign_up("bo"))
+    befriend(ann, bo)
+    for number in 1..=62 {
+      client = ann.with_header("idempotency-key", "key-{number}")
+      for _ in 0..2 {
+        expect write_to(client, "bo", longest).int_at("number") == number
+      }
+    }
+
+    // A used key lets no other message through, and a refused message's key can be used later.
+    reused = write_to(ann.with_header("idempotency-key", "key-1"), "bo", "🙂".repeat(4_000))
+    expect reused.text_at("error") == "key_reused"
+    late = ann.with_header("idempotency-key", "key-63")
+    expect write_to(late, "bo", longest).status() == 429
+    wait(1h)
+    expect write_to(late, "bo", longest).int_at("number") == 63
+  })
+}
+
 test "the allowance comes back evenly in 24 hours, and no further" {
   (waited, bytes) = each((0h, 0), (6h, 250_000), (18h, 750_000), (24h, 1_000_000), (99h, 1_000_000))
   expect rate.spend(allowance, "ann", 1_000_000)
