@@ -27,6 +27,10 @@ import ./state { database }
 claim never uses Conversations.in_folder except [message_routes.list_folder]
 claim never uses Conversations.messages_between except [message_routes.list_messages]
 
+// Every message goes through the handler that's proved to charge its sender's allowance.
+claim never uses Conversations.add_message except [message_routes.deliver]
+claim never uses message_routes.deliver except [message_routes.send]
+
 // A search of any length is only made while holding a slot, so that they can't take every core.
 claim before messaging.plan_for(_, _, _) inside slots.run_when_free { true }
 

@@ -112,6 +112,25 @@ pub fn reply_to_send(
 fn send(caller: SignedIn<Text>, request: Request, name: Str, new: NewMessage) -> Response {
   claim if caller.role >= moderator_role { reply_to_send never called }
 
+  // A message is searched for and saved only once its sender has been charged for all of its bytes.
+  claim before deliver(sender, _, _, text) {
+    rate.try_charge(allowance, sender.id, text.size) returned some(_)
+  }
+
+  // What then becomes of it can't alter that charge, unless it turns out to be a repeat.
+  claim rate.try_charge.calls.size <= 1
+  claim before rate.enforce(charged, _, _) { charged.name != allowance.name }
+  claim before rate.refund(_, _) {
+    any deliver returned response { response.is_repeat }
+  }
+
+  claim never uses rate.Rates except [
+    rate.enforce,
+    rate.try_charge,
+    rate.over_limit_error,
+    rate.refund,
+  ]
+
   // A moderator's counts would show them their own message's path, and whether it was reported.
   if caller.role >= moderator_role {
     fail error.forbidden("moderators can't send messages", code: "moderator")
@@ -120,7 +139,6 @@ fn send(caller: SignedIn<Text>, request: Request, name: Str, new: NewMessage) ->
   rate.enforce(sending, caller.id)
   recipient = id_of(database.members(), name)
 
-  // This comes before the search, so that nothing it finds can affect whether the message fits.
   receipt = rate.try_charge(allowance, caller.id, new.text.size) else {
     // A repeat of a message that was saved skips this refusal, and gets its first reply.
     refusal = rate.over_limit_error(allowance, caller.id, new.text.size)
