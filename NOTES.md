@@ -1,7 +1,10 @@
 # Notes
 
 ## Open questions about the spec
-None.
+- **Should a member be able to end all of their sessions without changing their password?** Wrong
+  old passwords are counted for the whole account. So someone who has stolen a token can keep
+  guessing, and have the owner's change of password refused with 429 until that token ends, which
+  takes up to 30 days. The ticket asks for no such route, so there isn't one.
 
 ### Settled by the owner
 1. **A message that nobody answers keeps its units for 90 days from sending,** exactly as long as a
@@ -69,6 +72,10 @@ None.
   of a saved message under its idempotency key needs none, and gets its first reply.
 - Moderators can list just the rows that have one member at an end. An unknown name gets 404, and a
   blank `member=` gives the whole list.
+- Wrong old passwords are slowed after five, as at login. After ten, the account gets one try every
+  30 seconds, and 429 otherwise.
+- A retry of a password change that was saved gets 401, since its token has ended. The new password
+  logs in.
 - The server doesn't start if `REMOVE_MODERATOR` is an ordinary member's name, or nobody's. That
   start adds no moderator, so a name that `MODERATOR_NAME` would only now add is still nobody's.
 - Names are public, and can't contain @.

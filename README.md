@@ -68,10 +68,10 @@ beside the old one, so to replace one, restart with:
 ```sh
 REMOVE_MODERATOR=mod MODERATOR_NAME=mod2 MODERATOR_PASSWORD='another long one' tmp/main
 ```
-The new name has to be one that nobody has. Before any request is served, `mod` is shut out for
-good, whatever `MODERATOR_NAME` says then or later. Their tokens get 401, their password gets 403,
-and the name stays taken. Their friendships, conversations and reserved units stay as they are.
-`REMOVE_MODERATOR` can then be left set or dropped.
+Before any request is served, `mod` is shut out for good, whatever `MODERATOR_NAME` says then or
+later. Their tokens get 401, their password gets 403, and the name stays taken. Their friendships,
+conversations and reserved units stay as they are. `REMOVE_MODERATOR` can then be left set or
+dropped. If the new name is taken, the server only logs a warning, so check that `mod2` can log in.
 
 ## What's proved
 The proofs take the library's store and sign-in on trust, and say nothing of a request that panics.
@@ -94,8 +94,8 @@ These are in src/state.stet and src/bounds.stet.
   or withdraws another's report.
 
 ### That valid requests work
-These are in src/messaging.stet. They begin once a request's sign-in, rate, name and text have
-passed, and its search has had a turn.
+These are in src/messaging.stet. They begin once a request's sign-in, rate, name, text and allowance
+have passed, and its search has had a turn.
 - A message is refused only if it's to its own sender, they have the conversation reported, or it's
   a stranger's second. A first message is admitted if the path that was found still has room.
 - A recipient can always accept or answer, unless they have the conversation reported. Each
@@ -104,6 +104,12 @@ passed, and its search has had a turn.
 ### That long searches are held to a queue
 A search with no limit on its length only runs while it holds a slot (src/main.stet). That there's
 just one slot, and that the other searches are short, is only tested.
+
+### That every message is charged to its sender
+A message is only saved once its sender's allowance has been charged for all of its bytes. That's
+done once, before its path is searched for, and is only given back if the request turns out to be a
+retry of one that was saved (src/message_routes.stet). The library counts the allowance, and its
+size and refill are only tested.
 
 ### That nobody reads another's conversation
 - A folder has just the member's own conversations that belong there, latest first, and a page of it
@@ -130,8 +136,9 @@ That stops in three places:
   their own friendships. That tells them whether an earlier message had a path, and which friend it
   went through. Moderators see counts.
 - **It covers the functions that today's handlers call,** and not the handlers' own lines, which
-  look up names, plan a send again, and make every response but a send's. package.stet keeps paths
-  and reports from them, except for moderation's. A new write needs a case in src/privacy.stet.
+  look up names, charge the allowance, plan a send again, and make every response but a saved
+  send's. package.stet keeps paths and reports from them, except for moderation's. A new write to
+  the State needs a case in src/privacy.stet.
 - **It doesn't cover how the store cuts a list into pages,** breaks ties or makes cursors, or how
   long a reply takes.
 
@@ -152,6 +159,8 @@ That stops in three places:
   ```
 - That a hold lasts 90 days, and that the job which ends it runs on time.
 - That a list's pages leave nothing out, the limits on members, and what moderators see.
+- That no earlier token or password works after a change of password or a moderator's removal,
+  including after a crash. package.stet forbids the calls that would let a removed moderator back.
 - That crashes, retries and simultaneous requests lose nothing that was acknowledged.
 
 ## What's checked as it runs
