@@ -113,6 +113,7 @@ fn send(caller: SignedIn<Text>, request: Request, name: Str, new: NewMessage) ->
   claim if caller.role >= moderator_role { reply_to_send never called }
 
   // A message is searched for and saved only once its sender has been charged for all of its bytes.
+  claim deliver.calls.size <= 1
   claim before deliver(sender, _, _, text) {
     rate.try_charge(allowance, sender.id, text.size) returned some(_)
   }
@@ -160,6 +161,8 @@ fn deliver(
   recipient: Str,
   text: MessageText,
 ) -> Response {
+  claim before reply_to_send(_, _, _, saved, _) { saved == text }
+
   // A plan only goes stale when another request's change has been saved.
   var plan = planning.first_plan(request, caller.id, recipient)
   loop {
