@@ -1,10 +1,9 @@
 # Notes
 
 ## Open questions about the spec
-- **Should a member be able to end all of their sessions without changing their password?** Wrong
-  old passwords are counted for the whole account. So someone who has stolen a token can keep
-  guessing, and have the owner's change of password refused with 429 until that token ends, which
-  takes up to 30 days. The ticket asks for no such route, so there isn't one.
+- **May I still turn down a friend request from someone whom I block?** The ticket doesn't name
+  `DELETE /friends/:name`, so it works as before: it removes their hidden request, and they see that
+  go. That doesn't show the block, since anyone can turn a request down, but it isn't silence.
 
 ### Settled by the owner
 1. **A message that nobody answers keeps its units for 90 days from sending,** exactly as long as a
@@ -24,25 +23,36 @@
 7. **A fixed wait is enough to hide a search's time.** README.md says what a reply's time can still
    show. To hide it all, a job would have to place each message after the reply, and a flood could
    then delay everyone's first messages.
+8. **A member can end all of their sessions without a password,** by `POST /logout-all`. Otherwise a
+   thief with a token could keep guessing the old password, and so hold up its owner's change.
 
 ## Rules that must always hold
 1. None of my friendships ever carries more reservations than its capacity.
 2. A stranger's unanswered message is in my inbox only while it holds a unit on every friendship
    of a path from them to me. So more accounts behind the same friendships get no more through.
-3. My acceptance or answer frees those units. Nothing else frees them early, and nothing does while
-   I have it reported. Ending a friendship doesn't. No unit stays tied up without a reservation.
+3. My acceptance, answer or decline frees those units, once. Nothing else frees them early, and
+   nothing does while I have it reported or its sender blocked. Ending a friendship doesn't. No unit
+   stays tied up without a reservation.
 4. A stranger gets one message to me until I accept it. Whoever began a conversation stays its
-   starter, so they can never accept it themselves.
+   starter, so they can never accept or decline it themselves.
 5. A sender is never told the path, the folder, or that I reported them. Only a new message moves
    the count or the time that they see.
 6. Nobody becomes my friend unless we both ask.
 7. Only the two of us can read our conversation, and nobody can write in my name.
-8. An open conversation stays open, and a request only reaches my inbox once it's open.
+8. An open conversation stays open, and a declined one stays declined until it's opened. A request
+   or a declined message only reaches my inbox once it's open.
 9. One message reserves, or is counted as held back by, at most 32 friendships.
 10. Once I change my password, or a moderator is removed, no earlier token or password works, even
     after a crash. A removed moderator never comes back, even as an ordinary member.
 11. Whether my message fits my allowance depends only on what I sent and when, so it tells me
-    nothing of a path or a report.
+    nothing of a path, a report or a block.
+12. Someone whom I block can't tell it from my ending our friendship or my request, and then staying
+    silent, even with a second account. Moderators never see a block.
+13. While I block someone, we aren't friends, I have no request out to them, and I can't write to
+    them, accept or decline. Our conversation is only in my `blocked`, and their request isn't in my
+    `incoming`. Only I make or lift my blocks.
+14. Once I log out everywhere, no earlier token works, even after a crash. Wrong guesses at my
+    password never hold that up.
 
 ## Other rules
 - Friends write to each other without using trust, and an open conversation stays open if the
@@ -53,19 +63,29 @@
 - A stranger's first message takes a quarter of a second to send, so that its search can't be timed.
 - Searches that read more than 10,000 names from lists of friends run one at a time. A first message
   that finds 64 of them queued, or waits 20 seconds for its turn, gets 503 `busy` and isn't sent.
-- A sender finds their unanswered first message in `sent`. A second one gets 409 `not_accepted`.
+- A sender finds their first message in `sent` until it's open. A second one gets 409 `declined` if
+  it was declined, and otherwise 409 `not_accepted`.
 - If a waiting sender and their recipient become friends, the sender can write again. The first
-  message's units stay reserved until the recipient accepts or answers, or the 90 days end.
+  message's units stay reserved until the recipient accepts or answers, or the 90 days end. Becoming
+  friends doesn't open a conversation by itself, so until someone writes, it can still be declined.
 - A report moves the conversation to the reporter's `spam`, where later messages still arrive. They
-  get 409 `reported_by_you` if they accept or write before withdrawing it.
+  get 409 `reported_by_you` if they accept, decline or write before withdrawing it.
+- A conversation is in the first of these that applies: `blocked`, `spam`, `declined`, and then
+  wherever it would otherwise be.
+- Declining an open conversation, or one's own first message, gets 409 `nothing_to_decline`.
+- `blocked_by_you` comes ahead of every other 409, but not of a 404. So accepting or declining
+  someone whom I block gets 404 if we have no conversation.
+- A block doesn't touch my own first message to that member. They can still accept, answer or
+  decline it, which frees its units.
+- A request that a block hides still counts toward its sender's 1,000.
 - Either member can report an open conversation. That ties up no more units.
 - When no path has room, each full friendship on the shortest path is counted as having held the
   message back. Moderators see that count, and how many of its units are reserved and reported. A
   friendship drops off their list after 30 days of holding nothing back.
 - Moderators can't send messages, since those counts would show them their own paths and reports.
   They shouldn't have a second account either, which the server can't check.
-- A member can have 5,000 friends and 1,000 unanswered friend requests of their own, and can send
-  600 messages an hour.
+- A member can have 5,000 friends, 5,000 blocks and 1,000 unanswered friend requests of their own,
+  and can send 600 messages an hour. Repeating a block is harmless even at the limit.
 - A member's allowance is 1,000,000 bytes of text, and comes back evenly over 24 hours. A message
   that doesn't fit gets 429 `too_many`, changes nothing, and uses none of it, though it's one
   of the hour's 600. A send that fits and is then refused, as with 409 or 503, does use it. A retry
@@ -76,6 +96,8 @@
   30 seconds, and 429 otherwise.
 - A retry of a password change that was saved gets 401, since its token has ended. The new password
   logs in.
+- `POST /logout-all` ignores an idempotency key, so a used key can't make it skip its work. A retry
+  of one that was saved gets 401, since its token has ended.
 - The server doesn't start if `REMOVE_MODERATOR` is an ordinary member's name, or nobody's. That
   start adds no moderator, so a name that `MODERATOR_NAME` would only now add is still nobody's.
 - Names are public, and can't contain @.
