@@ -32,6 +32,7 @@ call $cy POST /conversations/ann/accept
 |-|-|
 | `POST /join`, `POST /login` | Take a `name` and a `password`, and return a bearer `token` |
 | `POST /logout` | Ends the session |
+| `POST /logout-all` | Ends all of the account's sessions, and needs no password. If a token is stolen, do this, log in again, and change the password a minute later |
 | `POST /password` | Takes an `old_password` and a `new_password`, ends all of the account's sessions, and returns a new `token` |
 | `PUT /friends/:name` | Asks for a friendship, which begins once both have asked |
 | `DELETE /friends/:name` | Ends a friendship, or withdraws or declines a request |

@@ -1,4 +1,4 @@
-// Signing up, logging in, changing a password and removing a moderator.
+// Signing up, logging in and out, changing a password and removing a moderator.
 import error
 import json { Json }
 import settings
@@ -15,6 +15,7 @@ pub const moderator_role = 1
 
 pub fn add_routes(edit router: http.Router<Text>) {
   router.write("POST /logout", log_out)
+  router.write("POST /logout-all", log_out_everywhere)
 
   // These hash a password, so they get a longer time limit. server/members limits their rate.
   router.with(members.slow, group => {
@@ -49,6 +50,14 @@ fn log_in(_: Anyone<NoLimit>, request: Request) -> Response {
 
 fn log_out(caller: SignedIn<Text>, request: Request) -> Response {
   members.log_out(request, caller, database)
+}
+
+// This has to run each time, so it's a `change`, which a used idempotency key can't skip.
+fn log_out_everywhere(caller: SignedIn<Text>) {
+  database.change(caller, (_, tx) => {
+    tx.allow_when_full()
+    members.end_sessions(edit tx, caller.id, members.as_self(), database)
+  })
 }
 
 fn replace_password(caller: SignedIn<Text>, request: Request) -> Response {

@@ -1,7 +1,7 @@
 import json
 import tasks
 import server/scenarios {
-  Reply, TestClient, anonymous, as_user, power_loss, run_command, send_sigterm, start,
+  Reply, TestClient, anonymous, as_user, power_loss, run_command, send_sigterm, start, wait,
 }
 import ./scenes {
   change_password, folder, friends_of, gets_through, sign_up, with_server, write_to,
@@ -161,6 +161,69 @@ test "of two changes of password at once, just one is made" with scenarios {
       is_password = post_login("/login", "ann", "new secret {at}").status() == 200
       expect is_password == (reply.status() == 200)
     }
+  })
+}
+
+fn log_out_all(client: TestClient) -> Reply { client.post("/logout-all", "") }
+
+test "logging out everywhere shuts out a thief who's guessing at the password" with scenarios {
+  with_server(() => {
+    (thief, bo) = (sign_up("ann"), sign_up("bo"))
+    expect any _ in 0..20 {
+      change_password(thief, "a guess", "a new secret").status() == 429
+    }
+
+    ann = scenes.log_in("ann")
+    began = Clock.monotonic()
+    expect log_out_all(ann).status() == 204 and Clock.monotonic() - began < 100ms
+    expect inbox_status(thief) == 401 and inbox_status(ann) == 401 and inbox_status(bo) == 200
+    expect change_password(thief, "a guess", "a new secret").status() == 401
+    expect log_out_all(ann).status() == 401 and log_out_all(anonymous()).status() == 401
+
+    again = scenes.log_in("ann")
+    wait(1m)
+    expect change_password(again, "ann password", "a new secret").status() == 200
+  })
+}
+
+test "guesses that are still waiting don't hold up logging out everywhere" with scenarios {
+  with_server(() => {
+    (thief, ann) = (sign_up("ann"), scenes.log_in("ann"))
+    _ = tasks.all(
+      () => tasks.map_index(30, max_tasks: 30, _ => change_password(thief, "a guess", "a secret")),
+      () => {
+        _ = tasks.sleep(500ms)
+        began = Clock.monotonic()
+        expect log_out_all(ann).status() == 204 and Clock.monotonic() - began < 100ms
+      },
+    )
+
+    expect inbox_status(thief) == 401
+  })
+}
+
+test "a used idempotency key doesn't skip logging out everywhere" with scenarios {
+  name = each("ann", "moderator")
+  with_server(() => {
+    _ = sign_up("ann")
+    for _ in 0..2 {
+      (first, second) = (scenes.log_in(name), scenes.log_in(name))
+      expect log_out_all(first.with_header("idempotency-key", "once")).status() == 204
+      expect inbox_status(first) == 401 and inbox_status(second) == 401
+    }
+  })
+}
+
+test "whatever fails, logging out everywhere ends every session or none" with scenarios {
+  set_time_limit(5m)
+  with_server(() => {
+    (ann, thief) = (sign_up("ann"), scenes.log_in("ann"))
+    reply = simulate(() => log_out_all(ann))
+    power_loss()
+    start([])
+    expect inbox_status(thief) == inbox_status(ann)
+    if reply.end is :status(204) { expect inbox_status(thief) == 401 }
+    expect inbox_status(scenes.log_in("ann")) == 200
   })
 }
 

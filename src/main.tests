@@ -58,6 +58,7 @@ test "when a report and an acceptance race, the unit is freed only if it's accep
 // A customer is a member whose own friends and conversations are in every state.
 fn set_up_customer(name: Str) -> Customer {
   _ = change_password(sign_up(name), "{name} password", "{name} password")
+  _ = log_in(name).post("/logout-all", "")
   (owner, spare) = (log_in(name), log_in(name))
   hub = friends_of(owner, ["{name}hub"])[0]
   strangers = friends_of(hub, ["{name}0", "{name}1", "{name}2", "{name}3"])
