@@ -1,8 +1,9 @@
 # Strangers at the Inbox
 An HTTP private messaging service where a crowd of fake accounts gains little. Each friendship has
 three units of trust. A first message to a stranger reserves one on every friendship of a path
-between them, and goes to their inbox. If no path has room, it waits in their requests. Accepting or
-answering it frees the units. A report, or silence, leaves them tied up for 90 days from sending.
+between them, and goes to their inbox. If no path has room, it waits in their requests. Accepting,
+answering or declining it frees the units. A report, or silence, leaves them tied up for 90 days
+from sending.
 
 NOTES.md has the questions about the spec, and the finer rules.
 
@@ -39,8 +40,9 @@ call $cy POST /conversations/ann/accept
 | `GET /friends?relation=` | Lists `friend` (the default), `incoming` or `outgoing` |
 | `POST /conversations/:name/messages` | Sends a `text` of up to 4,000 characters |
 | `GET /conversations/:name/messages` | Lists the messages, newest first |
-| `GET /conversations?folder=` | Lists `inbox` (the default), `requests`, `sent` or `spam` |
+| `GET /conversations?folder=` | Lists `inbox` (the default), `requests`, `sent`, `declined` or `spam` |
 | `POST /conversations/:name/accept` | Accepts a stranger's first message |
+| `POST /conversations/:name/decline` | Declines it. Both members then see `is_declined` on its row |
 | `PUT /conversations/:name/report` | Reports it as spam. `DELETE` withdraws the report |
 | `GET /moderation/shortages?member=` | For moderators: the friendships that have held back the most messages, or just one member's |
 | `GET /healthz` | Says whether the server is ready |

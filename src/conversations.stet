@@ -13,8 +13,8 @@ pub type MessageText = Text
 pub data Message { author: Text, text: MessageText, sent_at: Moment }
 
 // Until a conversation is open, it has only its starter's first message. That's `admitted`
-// while it holds units of trust, and otherwise `requested`.
-pub type Stage = requested | admitted | open
+// while it holds units of trust, and otherwise `requested`, until its recipient declines it.
+pub type Stage = requested | admitted | open | declined
 
 data Conversation {
   starter: Text,
@@ -26,8 +26,8 @@ data Conversation {
 
 fn Conversation.is_reported_by(self, member: Str) -> Bool { @reporters.has(member) }
 
-// Where a member finds a conversation. `sent` has their own first messages that wait for an answer.
-pub type Folder = inbox | requests | sent | spam
+// Where a member finds a conversation. `sent` has their own first messages that aren't open.
+pub type Folder = inbox | requests | sent | spam | declined
 
 fn Conversation.folder_for(self, member: Str) -> Folder {
   // No unanswered message gets into an inbox by any other way than being admitted.
@@ -44,6 +44,7 @@ table folder_of(has_reported: Bool, stage: Stage, is_starter: Bool) -> Folder {
   false | _          | true  => :sent
   false | :admitted  | false => :inbox
   false | :requested | false => :requests
+  false | :declined  | false => :declined
 }
 
 // By member, folder and the time of the last message.
@@ -73,6 +74,8 @@ pub fn Conversations.is_open(self, pair: Pair) -> Bool { @rows.get(pair)?.stage 
 
 pub fn Conversations.is_admitted(self, pair: Pair) -> Bool { @rows.get(pair)?.stage == :admitted }
 
+pub fn Conversations.is_declined(self, pair: Pair) -> Bool { @rows.get(pair)?.stage == :declined }
+
 // Whether the two have a conversation that `member` didn't start.
 pub fn Conversations.was_sent_to(self, member: Str, other: Str) -> Bool {
   @rows.get(Pair.of(member, other)) is some(conversation) and conversation.starter != member
@@ -88,10 +91,22 @@ pub fn Conversations.is_reported_by_recipient(self, pair: Pair) -> Bool {
 }
 
 // What a member is told about one of their conversations. `other` is the other member's id.
-pub data Summary { other: Text, is_open: Bool, message_count: Size, last_at: Moment }
+pub data Summary {
+  other: Text,
+  is_open: Bool,
+  is_declined: Bool,
+  message_count: Size,
+  last_at: Moment,
+}
 
 fn Conversation.summary(self, other: Str) -> Summary {
-  Summary { other, is_open: @stage is :open, message_count: @message_count, last_at: @last_at }
+  Summary {
+    other,
+    is_open: @stage is :open,
+    is_declined: @stage is :declined,
+    message_count: @message_count,
+    last_at: @last_at,
+  }
 }
 
 // Returns a page of one of `member`'s folders, with the latest message first.
@@ -153,6 +168,10 @@ pub fn Conversations.open(edit self, pair: Pair) {
   _ = @rows.update(pair, conversation => { conversation.stage = :open })
 }
 
+pub fn Conversations.decline(edit self, pair: Pair) {
+  _ = @rows.update(pair, conversation => { conversation.stage = :declined })
+}
+
 // Moves an unanswered first message from its recipient's inbox to their requests.
 pub fn Conversations.demote(edit self, pair: Pair) {
   _ = @rows.update(pair, conversation => {
@@ -193,8 +212,8 @@ pub fn Conversations.all_changed(self, before: Conversations, rule: fn(Pair) -> 
   @rows.all_changes(before.rows, (pair, _, _) => rule(pair))
 }
 
-// Whether `rule` is true of each pair whose conversation `member` has opened or written in, as the
-// one who received its first message.
+// Whether `rule` is true of each pair whose conversation `member` has opened, declined or written
+// in, as the one who received its first message.
 pub fn Conversations.all_answered(
   self,
   before: Conversations,
@@ -203,9 +222,9 @@ pub fn Conversations.all_answered(
 ) -> Bool {
   @rows.all_changes(before.rows, (pair, old_row, new_row) => {
     row = new_row else return true
-    is_opened = row.stage is :open and old_row?.stage != :open
+    is_decided = row.stage is :open | :declined and old_row?.stage != row.stage
     is_written_in = old_row?.message_count != row.message_count
-    row.starter == member or not (is_opened or is_written_in) or rule(pair)
+    row.starter == member or not (is_decided or is_written_in) or rule(pair)
   })
 }
 
@@ -240,11 +259,14 @@ pub fn Conversations.follows_messages(self, before: Conversations, now: Moment) 
   })
 }
 
-// An open conversation stays open, and a message is admitted when it's sent or never.
+// An open conversation stays open, a declined one can only be opened, and a message is admitted
+// when it's sent or never.
 pub fn Conversations.has_stages_in_order(self, before: Conversations) -> Bool {
   @rows.all_changes(before.rows, (_, old_row, new_row) => {
     match (old_row?.stage, new_row?.stage) {
-      (some(:open), some(:admitted | :requested)) | (some(:requested), some(:admitted)) => false
+      (some(:open), some(:admitted | :requested | :declined)) => false
+      (some(:declined), some(:admitted | :requested)) => false
+      (some(:requested), some(:admitted)) => false
       else => true
     }
   })
@@ -272,6 +294,14 @@ pub fn Conversations.waits_for_acceptance(
   })
 
   only_first and opened_rightly
+}
+
+// A first message is declined only by its recipient.
+pub fn Conversations.has_true_declines(self, before: Conversations, member: Str) -> Bool {
+  @rows.all_changes(before.rows, (pair, old_row, new_row) => {
+    is_declined = new_row?.stage == :declined and old_row?.stage != :declined
+    not is_declined or (pair.has(member) and old_row is some(row) and row.starter != member)
+  })
 }
 
 // A report is made or withdrawn only by the member whose report it is.

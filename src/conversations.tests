@@ -62,13 +62,14 @@ test "the rule lets only a new message move a conversation's count or time" {
   expect after.follows_messages(before, later) == (is_unmoved or is_written_in)
 }
 
-test "the rule refuses to close a conversation, or to admit a request" {
+test "the rule refuses to close a conversation, to undo a decline, or to admit a request" {
   (from, to) = (each(Stage.all), each(Stage.all))
   var before = Conversations()
   before.start(by("ann"), "bo", from)
   var after = copy before
   _ = after.rows.update(ann_and_bo, conversation => { conversation.stage = to })
-  is_allowed = from == to or to is :open or (from is :admitted and to is :requested)
+  is_allowed =
+    from == to or to is :open or from is :admitted or (from, to) == (:requested, :declined)
   expect after.has_stages_in_order(before) == is_allowed
 }
 
@@ -85,6 +86,15 @@ test "the rule lets only its recipient open a stranger's conversation" {
   after.open(ann_and_bo)
   member = each("ann", "bo", "cy")
   expect after.waits_for_acceptance(before, Friends(), member) == (member == "bo")
+}
+
+test "the rule lets only its recipient decline a message" {
+  before = unanswered()
+  var after = copy before
+  after.decline(ann_and_bo)
+  member = each("ann", "bo", "cy", "")
+  expect after.has_true_declines(before, member) == (member == "bo")
+  expect not after.has_true_declines(Conversations(), member)
 }
 
 test "the rule lets nobody else make or withdraw a member's report" {
@@ -132,7 +142,7 @@ fn conversations_of(samples: [Sample], has_secrets: Bool) -> Conversations {
       last_at: now + 1s * sample.second,
     }
 
-    if sample.is_starter and sample.stage is not :open {
+    if sample.is_starter and sample.stage is :admitted | :requested {
       conversation.stage = if has_secrets and sample.is_admitted { :admitted } else { :requested }
     }
 

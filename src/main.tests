@@ -4,8 +4,8 @@ import server/access_test { Customer }
 import server/request_search
 import server/scenarios { Reply, TestClient, power_loss, start }
 import ./scenes {
-  accept_from, befriend, change_password, folder, friends_of, gets_through, log_in, report, sign_up,
-  used_up_town, with_server, write_to,
+  accept_from, befriend, change_password, decline, folder, friends_of, gets_through, log_in, report,
+  sign_up, used_up_town, with_server, write_to,
 }
 
 test "reservations, reports and shortages outlast a power failure" with scenarios {
@@ -43,14 +43,20 @@ test "whatever fails, an acknowledged message is kept, and a retry takes no more
   })
 }
 
-test "when a report and an acceptance race, the unit is freed only if it's accepted"
+test "when a report races with an acceptance or a decline, the unit is freed only if it loses"
     with scenarios {
+  is_decline = each(false, true)
   with_server(() => {
     town = used_up_town()
     ann = town.neighbors[0]
-    (accepted, _) =
-      simulate(only: [], () => tasks.all(() => accept_from(ann, "mal"), () => report(ann, "mal")))
-    expect gets_through(town.mal, town.neighbors[3]) == (accepted.status() == 204)
+    (answered, _) = simulate(only: [], () => {
+      tasks.all(
+        () => if is_decline { decline(ann, "mal") } else { accept_from(ann, "mal") },
+        () => report(ann, "mal"),
+      )
+    })
+
+    expect gets_through(town.mal, town.neighbors[3]) == (answered.status() == 204)
     expect folder(ann, "spam") == ["mal"]
   })
 }
@@ -68,6 +74,7 @@ fn set_up_customer(name: Str) -> Customer {
   _ = report(owner, "{name}1")
   _ = report(owner, "{name}2")
   _ = owner.delete("/conversations/{name}2/report")
+  _ = decline(owner, "{name}2")
   _ = strangers[3].put("/friends/{name}", "")
   Customer {
     people: [owner],

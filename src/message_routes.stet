@@ -18,6 +18,7 @@ pub fn add_routes(edit router: http.Router<Text>) {
   router.read("GET /conversations", list_folder)
   router.read("GET /conversations/:name/messages", list_messages)
   router.write("POST /conversations/:name/accept", accept)
+  router.write("POST /conversations/:name/decline", decline)
   router.write("PUT /conversations/:name/report", report)
   router.write("DELETE /conversations/:name/report", withdraw_report)
 
@@ -37,7 +38,14 @@ data WantedFolder is http.Query {
   limit: PageSize = paging.usual_size,
 }
 
-data ConversationView { name: Text, is_open: Bool, message_count: Int, last_at: Moment }
+data ConversationView {
+  name: Text,
+  is_open: Bool,
+  is_declined: Bool,
+  message_count: Int,
+  last_at: Moment,
+}
+
 data FolderView { conversations: List<ConversationView>, next: Text? }
 FolderView is Json { writes_null = true }
 
@@ -52,6 +60,7 @@ fn list_folder(caller: SignedIn<Text>, request: Request, wanted: WantedFolder) -
   views = page.items.map(summary => ConversationView {
     name: name_of(everyone, summary.other),
     is_open: summary.is_open,
+    is_declined: summary.is_declined,
     message_count: summary.message_count,
     last_at: summary.last_at,
   })
@@ -184,6 +193,13 @@ const stale_plan = "stale_plan"
 fn accept(caller: SignedIn<Text>, request: Request, name: Str) -> Response {
   database.write(request, caller, (state, tx) => {
     messaging.accept(edit state, tx, id_of(tx.members, name))
+    http.empty(204)
+  })
+}
+
+fn decline(caller: SignedIn<Text>, request: Request, name: Str) -> Response {
+  database.write(request, caller, (state, tx) => {
+    messaging.decline(edit state, tx, id_of(tx.members, name))
     http.empty(204)
   })
 }

@@ -1,4 +1,4 @@
-// What happens when a member sends or accepts a message. `tx.user_id` is that member.
+// What happens when a member sends, accepts or declines a message. `tx.user_id` is that member.
 import error
 import server/saved_state { Tx }
 import ./conversations { MessageText, Stage }
@@ -97,6 +97,8 @@ pub fn send(edit state: State, tx: Tx, recipient: Str, text: MessageText, plan: 
     accept(edit state, tx, recipient)
   } else if are_friends {
     state.conversations.open(pair)
+  } else if state.conversations.is_declined(pair) {
+    fail error.conflict("they've declined your first message", code: "declined")
   } else if not state.conversations.is_open(pair) {
     fail not_accepted()
   }
@@ -137,7 +139,28 @@ pub fn accept(edit state: State, tx: Tx, other: Str) {
   }
 }
 
-// Frees the units of a message that was never accepted. It then leaves the inbox, so that the same
+// Declines `other`'s first message and frees its units. It's harmless to do that twice.
+pub fn decline(edit state: State, tx: Tx, other: Str) {
+  claim if can_accept(old state, tx.user_id, other)
+      and not (old state).conversations.is_open(Pair.of(tx.user_id, other)) {
+    succeeds
+      and state.conversations.is_declined(Pair.of(tx.user_id, other))
+      and state.trust.has_freed((old state).trust, Pair.of(tx.user_id, other))
+  }
+
+  pair = Pair.of(tx.user_id, other)
+  if not state.conversations.has(pair) { fail error.not_found() }
+  refuse_if_reported(state, tx, other)
+
+  if state.conversations.is_open(pair) or not state.conversations.was_sent_to(tx.user_id, other) {
+    fail error.conflict("no first message of theirs is waiting", code: "nothing_to_decline")
+  }
+
+  state.conversations.decline(pair)
+  state.trust.release(other, tx.user_id)
+}
+
+// Frees the units of a message that was never answered. It then leaves the inbox, so that the same
 // units never stand behind two messages there.
 pub fn expire(edit state: State, edit tx: Tx, pair: Pair) {
   claim if (old state).trust.end_of(pair) is some(end) and end <= (old tx).now {

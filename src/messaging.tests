@@ -1,8 +1,9 @@
 import tasks
 import server/scenarios { TestClient, day, kill, move_clock, start, wait }
 import ./scenes {
-  Town, used_up_town, accept_from, befriend, folder, friends_of, gets_through, line_of, log_in,
-  report, sign_up, with_server, write_to,
+  Circle, Town, used_up_town, accept_from, befriend, circle, counts_for_ann_and_bo, field_in,
+  folder, folders_with, friends_of, gets_through, is_conflict, line_of, log_in, report, sign_up,
+  with_server, write_to,
 }
 
 test "a friendship carries three first messages, in both directions together" with scenarios {
@@ -182,5 +183,105 @@ test "either member can report an open conversation, and nobody else" with scena
     expect write_to(other, reporter.name).status() == 201
     expect folder(reporter, "spam") == [other.name] and folder(reporter, "inbox").is_empty()
     expect folder(other, "inbox") == [reporter.name] and folder(other, "spam").is_empty()
+  })
+}
+
+test "declining frees a unit, and shows its sender nothing else" with scenarios {
+  with_server(() => {
+    Circle { ann, cy, di, ed, flo, gus, .. } = circle()
+    for recipient in [cy, di, ed] { expect gets_through(ann, recipient) }
+    expect not gets_through(ann, flo)
+    before = ann.get("/conversations?folder=sent").body
+
+    wait(1m)
+    for _ in 0..2 { expect scenes.decline(cy, "ann").status() == 204 }
+    expect folders_with(cy, "ann") == ["declined"]
+    expect field_in(cy, "declined", "ann", "is_declined") == "true"
+    expect folder(ann, "sent") == ["flo", "ed", "di", "cy"]
+    for name in ["cy", "di", "ed", "flo"] {
+      expect field_in(ann, "sent", name, "is_declined") == "{name == "cy"}"
+    }
+
+    after = ann.get("/conversations?folder=sent").body
+    expect after.replace(`"is_declined":true`, `"is_declined":false`) == before
+    expect is_conflict(write_to(ann, "cy"), "declined")
+    expect is_conflict(write_to(ann, "di"), "not_accepted")
+    expect folders_with(flo, "ann") == ["requests"]
+
+    kill()
+    start([])
+    expect gets_through(ann, gus) and folders_with(cy, "ann") == ["declined"]
+  })
+}
+
+test "declining a request frees nothing, and time never undoes a decline" with scenarios {
+  with_server(() => {
+    Circle { ann, cy, di, ed, flo, gus, .. } = circle()
+    for recipient in [cy, di, ed, flo] { expect write_to(ann, recipient.name).status() == 201 }
+    expect scenes.decline(flo, "ann").status() == 204
+    expect field_in(ann, "sent", "flo", "is_declined") == "true"
+    expect not gets_through(ann, gus)
+    expect counts_for_ann_and_bo() == (2, 3, 0)
+
+    expect scenes.decline(cy, "ann").status() == 204
+    move_clock(day * 91)
+    wait(5s)
+    for name in ["flo", "cy"] { expect folders_with(log_in(name), "ann") == ["declined"] }
+  })
+}
+
+test "a declined message can still be opened, which frees nothing more" with scenarios {
+  way = each("answer", "accept", "befriend")
+  with_server(() => {
+    Circle { ann, cy, di, ed, flo, gus, .. } = circle()
+    for recipient in [cy, di, ed] { expect gets_through(ann, recipient) }
+    expect scenes.decline(cy, "ann").status() == 204
+    expect gets_through(ann, flo)
+
+    if way == "accept" {
+      expect accept_from(cy, "ann").status() == 204
+    } else {
+      if way == "befriend" { befriend(ann, cy) }
+      expect folders_with(cy, "ann") == ["declined"]
+      reply = if way == "answer" { write_to(cy, "ann") } else { write_to(ann, "cy") }
+      expect reply.status() == 201 and reply.int_at("number") == 2
+      _ = ann.delete("/friends/cy")  // That would be another way to Gus.
+    }
+
+    for (member, name) in [(ann, "cy"), (cy, "ann")] {
+      expect folders_with(member, name) == ["inbox"]
+      expect field_in(member, "inbox", name, "is_open") == "true"
+      expect field_in(member, "inbox", name, "is_declined") == "false"
+    }
+
+    expect not gets_through(ann, gus)
+    expect is_conflict(scenes.decline(cy, "ann"), "nothing_to_decline")
+    expect is_conflict(scenes.decline(ann, "di"), "nothing_to_decline")
+    for name in ["bo", "ann", "nobody"] { expect scenes.decline(ann, name).status() == 404 }
+  })
+}
+
+test "a reported message can't be declined, and a declined one can be reported" with scenarios {
+  with_server(() => {
+    Circle { ann, cy, di, ed, flo, gus, .. } = circle()
+    for recipient in [cy, di, ed] { expect gets_through(ann, recipient) }
+    expect report(cy, "ann").status() == 204
+    expect is_conflict(scenes.decline(cy, "ann"), "reported_by_you")
+    expect not gets_through(ann, flo)
+
+    expect scenes.decline(di, "ann").status() == 204 and report(di, "ann").status() == 204
+    expect folders_with(di, "ann") == ["spam"]
+    expect is_conflict(scenes.decline(di, "ann"), "reported_by_you")
+    expect field_in(ann, "sent", "di", "is_declined") == "true"
+    expect field_in(ann, "sent", "cy", "is_declined") == "false"
+    expect gets_through(ann, gus)
+    expect counts_for_ann_and_bo() == (1, 3, 1)
+
+    expect di.delete("/conversations/ann/report").status() == 204
+    expect folders_with(di, "ann") == ["declined"]
+
+    // The report is named first, even where there'd be nothing to decline.
+    expect accept_from(ed, "ann").status() == 204 and report(ed, "ann").status() == 204
+    expect is_conflict(scenes.decline(ed, "ann"), "reported_by_you")
   })
 }

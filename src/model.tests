@@ -18,6 +18,7 @@ type Step =
   | write(Member, Member)
   | write_to_all(Member)
   | accept(Member, Member)
+  | decline(Member, Member)
   | report(Member, Member)
   | withdraw(Member, Member)
   | pass(Days)
@@ -32,6 +33,7 @@ type Model {
   ever_friends: Set<(Int, Int)> = Set(),
   started: Set<(Int, Int)> = Set(),
   open: Set<(Int, Int)> = Set(),
+  declined: Set<(Int, Int)> = Set(),
   reported: Set<(Int, Int)> = Set(),
   holds: List<Hold> = [],
 }
@@ -65,7 +67,10 @@ fn Model.distance(self, from: Int, to: Int) -> Int? {
 }
 
 fn Model.open_both_ways(edit self, one: Int, other: Int) {
-  for link in [(one, other), (other, one)] { @open.add(link) }
+  for link in [(one, other), (other, one)] {
+    @open.add(link)
+    @declined.swap_remove(link)
+  }
 }
 
 // Whether `member` has a conversation with `other` that isn't just a first message of their own.
@@ -75,6 +80,10 @@ fn Model.has_heard_from(self, member: Int, other: Int) -> Bool {
 
 fn Model.may_accept(self, member: Int, sender: Int) -> Bool {
   @has_heard_from(member, sender) and not @reported.has((member, sender))
+}
+
+fn Model.may_decline(self, member: Int, sender: Int) -> Bool {
+  @may_accept(member, sender) and not @open.has((member, sender))
 }
 
 fn Model.may_write(self, from: Int, to: Int) -> Bool {
@@ -87,8 +96,14 @@ fn Model.accept(edit self, member: Int, sender: Int) {
   @holds.retain(hold => (hold.from, hold.to) != (sender, member))
 }
 
+fn Model.decline(edit self, member: Int, sender: Int) {
+  @declined.add((member, sender))
+  @holds.retain(hold => (hold.from, hold.to) != (sender, member))
+}
+
 fn Model.folder_of(self, member: Int, other: Int) -> Folder? {
   if @reported.has((member, other)) { return :spam }
+  if @declined.has((member, other)) { return :declined }
   if @open.has((member, other)) { return :inbox }
   if @started.has((member, other)) { return :sent }
   if @holds.any(hold => (hold.from, hold.to) == (other, member)) { return :inbox }
@@ -178,6 +193,11 @@ fn World.take_step(edit self, step: Step) {
       expect is_saved == @model.may_accept(member, sender)
       if is_saved { @model.accept(member, sender) }
     }
+    :decline(member, sender) => {
+      is_saved = @change(member, (state, tx) => messaging.decline(edit state, tx, "{sender}"))
+      expect is_saved == @model.may_decline(member, sender)
+      if is_saved { @model.decline(member, sender) }
+    }
     :report(member, other) => @set_reported(member, other, true)
     :withdraw(member, other) => @set_reported(member, other, false)
     :pass(days) => {
@@ -227,6 +247,11 @@ test "each folder has what the model says" (parents: [Member; 7], steps: List<St
       listed = world.state.conversations.in_folder("{member}", folder, "", 50).items
       expected = everyone.filter(other => world.model.folder_of(member, other) == folder)
       expect listed.map(summary => summary.other).sorted() == expected.map(other => "{other}")
+      for summary in listed {
+        other = summary.other.to_int() else panic("a member's name is a number")
+        expect summary.is_declined
+          == [(member, other), (other, member)].any(link => world.model.declined.has(link))
+      }
     }
   }
 }

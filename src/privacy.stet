@@ -19,7 +19,7 @@ spec fn looks_same(one: State, twin: State, member: Str) -> Bool {
 }
 
 // Every route that changes the State. Add a case for each new one.
-pub type Write = send(MessageText) | accept | set_reported(Bool) | ask | end
+pub type Write = send(MessageText) | accept | decline | set_reported(Bool) | ask | end
 
 // A stale plan never reaches the client, since the handler plans again.
 type Outcome = sent(Response) | asked(Relation) | done | refused(error.Error) | stale
@@ -31,6 +31,7 @@ fn outcome_of(edit state: State, tx: Tx, other: Str, write: Write, plan: Plan) -
     match write {
       :send(text) => return :sent(message_routes.reply_to_send(edit state, tx, other, text, plan))
       :accept => messaging.accept(edit state, tx, other)
+      :decline => messaging.decline(edit state, tx, other)
       :set_reported(is_reported) => state.conversations.set_reported(tx, other, is_reported)
       :ask => return :asked(state.friends.ask(tx, other))
       :end => state.friends.end(tx, other)
@@ -66,7 +67,7 @@ pub fn own_write_tells_nothing(
   prove if looked_same { outcome.is_saved() == twin_outcome.is_saved() }
   prove if looked_same { identical(outcome, twin_outcome) }
 
-  prove if looked_same and outcome.is_saved() and write is :accept {
+  prove if looked_same and outcome.is_saved() and write is :accept | :decline {
     one.conversations.looks_same(twin.conversations, tx.user_id)
   }
 
@@ -119,7 +120,7 @@ pub fn others_write_tells_nothing(
     one.conversations.looks_same(twin.conversations, member)
   }
 
-  prove if looked_same and write is :accept {
+  prove if looked_same and write is :accept | :decline {
     one.conversations.looks_same(twin.conversations, member)
   }
 
@@ -131,8 +132,8 @@ pub fn others_write_tells_nothing(
   proof_only(if looked_same { looks_same(one, twin, member) })
 }
 
-// Making or withdrawing a report is a secret from everyone else, and so is a message or an
-// acceptance between two other people.
+// Making or withdrawing a report is a secret from everyone else, and so is a message, an
+// acceptance or a decline between two other people.
 pub fn write_is_secret(
   edit state: State,
   member: Str,
@@ -145,7 +146,7 @@ pub fn write_is_secret(
 
   is_secret = match write {
     :set_reported(_) => member != tx.user_id
-    :send(_) | :accept => member != tx.user_id and member != other
+    :send(_) | :accept | :decline => member != tx.user_id and member != other
     :ask | :end => false
   }
 

@@ -4,8 +4,8 @@ import time
 import server/scenarios { Reply, TestClient, day, move_clock, wait }
 import server/two_worlds
 import ./scenes {
-  accept_from, befriend, change_password, folder, friends_of, line_of, log_in, report, sign_up,
-  used_up_town, with_server, write_to,
+  accept_from, befriend, change_password, decline, folder, friends_of, line_of, log_in, report,
+  sign_up, used_up_town, with_server, write_to,
 }
 
 // Mal tests the friendship for room by writing to another account of their own.
@@ -17,6 +17,7 @@ fn probe(mal: TestClient, accomplice: TestClient) -> Bool {
 fn try_every_write(mal: TestClient, name: Str) {
   _ = write_to(mal, name)
   _ = accept_from(mal, name)
+  _ = decline(mal, name)
   _ = report(mal, name)
   _ = mal.delete("/conversations/{name}/report")
   _ = mal.put("/friends/{name}", "")
@@ -34,6 +35,21 @@ test "a sender can't tell a report from silence, even by testing for free units"
     expect not probe(mal, town.neighbors[3])
     for outsider in outsiders { try_every_write(outsider, "n0") }
     worlds.also_get(["/conversations?folder=sent", "/conversations?folder=spam"])
+  })
+}
+
+test "a sender can't tell which folder their message was declined from, or a later report"
+    with scenarios {
+  set_time_limit(5m)
+  two_worlds.run(with_server, worlds => {
+    (hub, ann) = (sign_up("hub"), sign_up("ann"))
+    mal = friends_of(hub, ["mal"])[0]
+    _ = hub.put("/friends/ann", "")
+    _ = worlds.secretly(owner: ann, outsiders: [mal], () => ann.put("/friends/hub", ""))
+    expect write_to(mal, "ann").status() == 201 and decline(ann, "mal").status() == 204
+    _ = worlds.secretly(owner: ann, outsiders: [mal], () => report(ann, "mal"))
+    read_everything(mal)
+    try_every_write(mal, "ann")
   })
 }
 
@@ -87,7 +103,7 @@ test "a sender can't tell which path was used, or whether there was one" with sc
 // Reads all that Mal can of their conversations, one item to a page, so that the cursors and the
 // order are compared too.
 fn read_everything(mal: TestClient) {
-  for name in ["inbox", "requests", "sent", "spam"] {
+  for name in ["inbox", "requests", "sent", "spam", "declined"] {
     var cursor = ""
     loop {
       page = mal.get("/conversations?folder={name}&limit=1&from={cursor}")

@@ -35,6 +35,10 @@ pub fn accept_from(recipient: TestClient, name: Str) -> Reply {
   recipient.post("/conversations/{name}/accept", "")
 }
 
+pub fn decline(recipient: TestClient, name: Str) -> Reply {
+  recipient.post("/conversations/{name}/decline", "")
+}
+
 pub fn report(reporter: TestClient, name: Str) -> Reply {
   reporter.put("/conversations/{name}/report", "")
 }
@@ -43,6 +47,22 @@ pub fn report(reporter: TestClient, name: Str) -> Reply {
 pub fn folder(client: TestClient, name: Str) -> List<Text> {
   reply = client.get("/conversations?folder={name}")
   List.filled_by(reply.int_at("conversations.size"), at => reply.text_at("conversations.{at}.name"))
+}
+
+// Returns the names of the client's folders that list their conversation with `name`.
+pub fn folders_with(client: TestClient, name: Str) -> List<Text> {
+  all: List<Text> = ["inbox", "requests", "sent", "spam", "declined"]
+  all.filter(wanted => folder(client, wanted).has(name))
+}
+
+// Returns a field, as JSON, of the row for `name` in one of the client's folders.
+pub fn field_in(client: TestClient, wanted: Str, name: Str, field: Str) -> Text {
+  at = folder(client, wanted).find(name) else panic("{name} isn't in {wanted}")
+  client.get("/conversations?folder={wanted}").json_at("conversations.{at}.{field}")
+}
+
+pub fn is_conflict(reply: Reply, code: Str) -> Bool {
+  reply.status() == 409 and reply.text_at("error") == code
 }
 
 // Signs up members who are all friends of `hub`.
@@ -76,4 +96,33 @@ pub fn used_up_town() -> Town {
   neighbors = friends_of(hub, ["n0", "n1", "n2", "n3", "n4", "n5"])
   for neighbor in neighbors[..3] { expect gets_through(mal, neighbor) }
   Town { hub, mal, neighbors }
+}
+
+pub data Circle {
+  ann: TestClient,
+  bo: TestClient,
+  cy: TestClient,
+  di: TestClient,
+  ed: TestClient,
+  flo: TestClient,
+  gus: TestClient,
+}
+
+// Bo is friends with each of the others, and there are no other friendships.
+pub fn circle() -> Circle {
+  bo = sign_up("bo")
+  [ann, cy, di, ed, flo, gus] =
+    friends_of(bo, ["ann", "cy", "di", "ed", "flo", "gus"]) else panic("there are six")
+  Circle { ann, bo, cy, di, ed, flo, gus }
+}
+
+// Returns `held_back`, `reserved` and `reported` from the moderators' row for Ann and Bo.
+pub fn counts_for_ann_and_bo() -> (Int, Int, Int) {
+  reply = log_in("moderator").get("/moderation/shortages")
+  expect reply.json_at("shortages.0.between") == `["ann","bo"]`
+  (
+    reply.int_at("shortages.0.held_back"),
+    reply.int_at("shortages.0.units.reserved"),
+    reply.int_at("shortages.0.units.reported"),
+  )
 }

@@ -53,6 +53,10 @@ pub State is saved_state.Stored {
     kept_one_message = tx.keeps_rule("a stranger gets one message until it's accepted", one_message)
     proved require kept_one_message
 
+    true_declines = conversations.has_true_declines(before.conversations, tx.user_id)
+    kept_true_declines = tx.keeps_rule("only its recipient declines a message", true_declines)
+    proved require kept_true_declines
+
     true_reports = conversations.has_true_reports(before.conversations, tx.user_id)
     kept_true_reports = tx.keeps_rule("nobody makes or withdraws another's report", true_reports)
     proved require kept_true_reports
@@ -73,19 +77,20 @@ pub State is saved_state.Stored {
     tx.guard_rule("a message is held back by a limited number of friendships", few_shortages)
 
     freed_rightly = trust.is_freed_rightly(before.trust, tx, sender => {
-      conversations.is_open(Pair.of(tx.user_id, sender))
+      pair = Pair.of(tx.user_id, sender)
+      (conversations.is_open(pair) or conversations.is_declined(pair))
         and not conversations.has_reported(tx.user_id, sender)
     })
 
     kept_freed_rightly =
-      tx.keeps_rule("only acceptance frees units early, and not under a report", freed_rightly)
+      tx.keeps_rule("only an answer frees units early, and not under a report", freed_rightly)
     proved require kept_freed_rightly
 
     answers_free = conversations.all_answered(before.conversations, tx.user_id, pair => {
       not trust.is_reserved_for(pair)
     })
 
-    tx.guard_rule("accepting or answering a message frees its units", answers_free)
+    tx.guard_rule("accepting, answering or declining a message frees its units", answers_free)
 
     is_backed = conversations.all_changed(before.conversations, pair => after.is_backed(pair))
       and trust.all_changed(before.trust, pair => after.is_backed(pair))

@@ -62,12 +62,23 @@ test "a message can't be accepted or answered without freeing its units" {
   expect is_saved == is_released
 }
 
+test "a message can't be declined without freeing its units" {
+  is_released = each(true, false)
+  is_saved = is_allowed(admitted(), "ann", (state, _) => {
+    state.conversations.decline(Pair.of("mal", "ann"))
+    if is_released { state.trust.release("mal", "ann") }
+  })
+
+  expect is_saved == is_released
+}
+
 test "a reported message's units can't be freed, even by its recipient" {
-  is_reported = each(true, false)
+  (is_reported, is_decline) = (each(true, false), each(true, false))
   var before = admitted()
   before.conversations.set_reported(by("ann"), "mal", is_reported)
   is_freed = is_allowed(before, "ann", (state, _) => {
-    state.conversations.open(Pair.of("mal", "ann"))
+    pair = Pair.of("mal", "ann")
+    if is_decline { state.conversations.decline(pair) } else { state.conversations.open(pair) }
     state.trust.release("mal", "ann")
   })
 

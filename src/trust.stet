@@ -11,7 +11,7 @@ import ./paths
 // The units that one friendship has, for both directions together.
 pub const capacity = 3
 
-// How long a message keeps its units unless it's accepted. It's the same whether it's ignored or
+// How long a message keeps its units unless it's answered. It's the same whether it's ignored or
 // reported, or a sender could tell which by testing when the units come free.
 pub const hold_time = 2_160h  // 90 days
 
@@ -219,12 +219,12 @@ pub fn Trust.has_short_paths(self, before: Trust) -> Bool {
   })
 }
 
-// A reservation is freed before its time only by its recipient, once `has_accepted` is true of its
+// A reservation is freed before its time only by its recipient, once `has_answered` is true of its
 // sender.
-pub fn Trust.is_freed_rightly(self, before: Trust, tx: Tx, has_accepted: fn(Str) -> Bool) -> Bool {
+pub fn Trust.is_freed_rightly(self, before: Trust, tx: Tx, has_answered: fn(Str) -> Bool) -> Bool {
   @reservations.all_old_rows(before.reservations, reservation => {
     reservation.ends_at <= tx.now
-      or (reservation.recipient() == tx.user_id and has_accepted(reservation.sender()))
+      or (reservation.recipient() == tx.user_id and has_answered(reservation.sender()))
   })
 }
 

@@ -62,7 +62,7 @@ pub proof fn view_hides_reports_and_admission(
   require twin == Conversation { ..one, stage: twin.stage, reporters: twin.reporters }
   require twin.reporters.has(member) == one.reporters.has(member)
   require twin.stage == one.stage
-    or (member == one.starter and one.stage != :open and twin.stage != :open)
+    or (member == one.starter and one.is_unanswered() and twin.is_unanswered())
   claim one.folder_for(member) == twin.folder_for(member)
   claim one.summary(other) == twin.summary(other)
 }
@@ -87,8 +87,10 @@ spec fn rows_look_same(row: Conversation?, twin_row: Conversation?, member: Str)
   twin == Conversation { ..one, stage: twin.stage, reporters: twin.reporters }
     and twin.reporters.has(member) == one.reporters.has(member)
     and (twin.stage == one.stage
-      or (member == one.starter and one.stage != :open and twin.stage != :open))
+      or (member == one.starter and one.is_unanswered() and twin.is_unanswered()))
 }
+
+spec fn Conversation.is_unanswered(self) -> Bool { @stage is :admitted | :requested }
 
 // Where only secrets differ, a folder has the same conversations, with the same summaries.
 pub fn folder_tells_nothing(
