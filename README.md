@@ -38,6 +38,8 @@ call $cy POST /conversations/ann/accept
 | `PUT /friends/:name` | Asks for a friendship, which begins once both have asked |
 | `DELETE /friends/:name` | Ends a friendship, or withdraws or declines a request |
 | `GET /friends?relation=` | Lists `friend` (the default), `incoming` or `outgoing` |
+| `PUT /blocks/:name` | Blocks a member. `DELETE` unblocks them |
+| `GET /blocks` | Lists whom the caller blocks |
 | `POST /conversations/:name/messages` | Sends a `text` of up to 4,000 characters |
 | `GET /conversations/:name/messages` | Lists the messages, newest first |
 | `GET /conversations?folder=` | Lists `inbox` (the default), `requests`, `sent`, `declined` or `spam` |

@@ -1,8 +1,11 @@
-// The routes for making, listing and ending friendships.
+// The routes for making, listing and ending friendships and blocks.
 import json { Json }
 import server/http { Request, Response, SignedIn }
+import server/store { Page }
 import server/verbs { Verbs }
 import ./accounts { id_of, name_of }
+import ./blocking
+import ./blocks { Blocks }
 import ./friends { Relation }
 import ./paging { PageSize }
 import ./state { database }
@@ -11,6 +14,9 @@ pub fn add_routes(edit router: http.Router<Text>) {
   router.read("GET /friends", list)
   router.write("PUT /friends/:name", ask)
   router.write("DELETE /friends/:name", end)
+  router.read("GET /blocks", list_blocks)
+  router.write("PUT /blocks/:name", block)
+  router.write("DELETE /blocks/:name", unblock)
 }
 
 data Wanted is http.Query {
@@ -22,26 +28,53 @@ data Wanted is http.Query {
 data Names { names: List<Text>, next: Text? }
 Names is Json { writes_null = true }
 
-fn list(caller: SignedIn<Text>, request: Request, wanted: Wanted) -> Names {
-  page = database.read(request, state => {
-    state.friends.page(caller.id, wanted.relation, wanted.from, wanted.limit)
-  })
-
+fn names_in(page: Page<Text>) -> Names {
   everyone = database.members()
   Names { names: page.items.map(id => name_of(everyone, id)), next: page.next }
+}
+
+fn list(caller: SignedIn<Text>, request: Request, wanted: Wanted) -> Names {
+  page = database.read(request, state => {
+    state.friends.page(caller.id, wanted.relation, state.blocks, wanted.from, wanted.limit)
+  })
+
+  names_in(page)
 }
 
 data Asked is Json { relation: Relation }
 
 fn ask(caller: SignedIn<Text>, request: Request, name: Str) -> Response {
   database.write(request, caller, (state, tx) => {
-    http.json_of(200, Asked { relation: state.friends.ask(tx, id_of(tx.members, name)) })
+    http.json_of(200, Asked { relation: blocking.ask(edit state, tx, id_of(tx.members, name)) })
   })
 }
 
 fn end(caller: SignedIn<Text>, request: Request, name: Str) -> Response {
   database.write(request, caller, (state, tx) => {
     state.friends.end(tx, id_of(tx.members, name))
+    http.empty(204)
+  })
+}
+
+data WantedBlocks is http.Query { from: Text = "", limit: PageSize = paging.usual_size }
+
+fn list_blocks(caller: SignedIn<Text>, request: Request, wanted: WantedBlocks) -> Names {
+  claim before Blocks.page(_, member, _, _) { member == caller.id }
+
+  names_in(database.read(request, state => state.blocks.page(caller.id, wanted.from, wanted.limit)))
+}
+
+fn block(caller: SignedIn<Text>, request: Request, name: Str) -> Response {
+  set_blocked(caller, request, name, true)
+}
+
+fn unblock(caller: SignedIn<Text>, request: Request, name: Str) -> Response {
+  set_blocked(caller, request, name, false)
+}
+
+fn set_blocked(caller: SignedIn<Text>, request: Request, name: Str, is_blocked: Bool) -> Response {
+  database.write(request, caller, (state, tx) => {
+    blocking.set_blocked(edit state, tx, id_of(tx.members, name), is_blocked)
     http.empty(204)
   })
 }

@@ -2,6 +2,7 @@
 import error
 import server/saved_state { Tx }
 import server/store { Page }
+import ./blocks { Blocks }
 
 const max_friends = 5_000
 
@@ -27,6 +28,8 @@ pub fn Friends.new() -> Friends { Friends {} }
 
 pub fn Friends.are_friends(self, one: Str, other: Str) -> Bool { @links.has((one, other)) }
 
+pub fn Friends.has_asked(self, member: Str, other: Str) -> Bool { @requests.has((member, other)) }
+
 pub fn Friends.of(self, member: Str) -> List<Text> {
   @links.all().under(member).keys().map(((_, friend)) => friend)
 }
@@ -36,13 +39,23 @@ pub fn Friends.count_of(self, member: Str) -> Int { @links.count_under(member) }
 // How someone else stands to a member. An incoming request is one that the member has received.
 pub type Relation = friend | incoming | outgoing
 
-// Returns a page of the ids of those who stand that way to `member`.
-pub fn Friends.page(self, member: Str, relation: Relation, cursor: Str, limit: Int) -> Page<Text> {
+// Returns a page of the ids of those who stand that way to `member`. It leaves out the requests of
+// those whom they block.
+pub fn Friends.page(
+  self,
+  member: Str,
+  relation: Relation,
+  blocks: Blocks,
+  cursor: Str,
+  limit: Int,
+) -> Page<Text> {
   match relation {
     :friend => @links.all().under(member).page(cursor, limit, ((_, friend), _) => friend)
     :outgoing => @requests.all().under(member).page(cursor, limit, ((_, asked), _) => asked)
-    :incoming =>
-      @requests.all_with_key(it => it.asked, member).page(cursor, limit, ((asker, _), _) => asker)
+    :incoming => @requests
+      .all_with_key(it => it.asked, member).page<Text>(cursor, limit, ((asker, _), _) => {
+        if blocks.has(member, asker) { none } else { asker }
+      })
   }
 }
 
@@ -80,13 +93,24 @@ pub fn Friends.end(edit self, tx: Tx, other: Str) {
   is_asked = @requests.has((tx.user_id, other)) or @requests.has((other, tx.user_id))
   if not is_asked and not @are_friends(tx.user_id, other) { fail error.not_found() }
 
-  @requests.remove((tx.user_id, other))
   @requests.remove((other, tx.user_id))
+  @withdraw(tx, other)
+}
+
+// Ends any friendship with `other`, and withdraws any request to them. Their own request stays.
+pub fn Friends.withdraw(edit self, tx: Tx, other: Str) {
+  @requests.remove((tx.user_id, other))
   @links.remove((tx.user_id, other))
   @links.remove((other, tx.user_id))
 }
 
 // ## Rules
+
+// Whether `rule` is true of each member whose request to another, or friendship, has changed.
+pub fn Friends.all_changed(self, before: Friends, rule: fn(Str, Str) -> Bool) -> Bool {
+  @requests.all_changes(before.requests, ((asker, asked), _, _) => rule(asker, asked))
+    and @links.all_changes(before.links, ((one, other), _, _) => rule(one, other))
+}
 
 // A member asks only in their own name, and can only begin a friendship that the other has asked
 // for. Either of the two can end a friendship or a request.

@@ -14,6 +14,7 @@ import server/saved_state
 import server/saved_state_disk
 import server/slots
 import ./accounts
+import ./blocks { Blocks }
 import ./bounds
 import ./conversations { Conversations }
 import ./friend_routes
@@ -26,6 +27,9 @@ import ./state { database }
 // Conversations are only read by the two handlers that are proved to read the caller's own.
 claim never uses Conversations.in_folder except [message_routes.list_folder]
 claim never uses Conversations.messages_between except [message_routes.list_messages]
+
+// Likewise, a member is only ever sent their own list of blocks.
+claim never uses Blocks.page except [friend_routes.list_blocks]
 
 // Every message goes through the handler that's proved to charge its sender's allowance.
 claim never uses Conversations.add_message except [message_routes.deliver]

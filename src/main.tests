@@ -4,8 +4,8 @@ import server/access_test { Customer }
 import server/request_search
 import server/scenarios { Reply, TestClient, power_loss, start }
 import ./scenes {
-  accept_from, befriend, change_password, decline, folder, friends_of, gets_through, log_in, report,
-  sign_up, used_up_town, with_server, write_to,
+  accept_from, befriend, block, change_password, decline, folder, friends_of, gets_through, log_in,
+  report, sign_up, used_up_town, with_server, write_to,
 }
 
 test "reservations, reports and shortages outlast a power failure" with scenarios {
@@ -64,7 +64,6 @@ test "when a report races with an acceptance or a decline, the unit is freed onl
 // A customer is a member whose own friends and conversations are in every state.
 fn set_up_customer(name: Str) -> Customer {
   _ = change_password(sign_up(name), "{name} password", "{name} password")
-  _ = log_in(name).post("/logout-all", "")
   (owner, spare) = (log_in(name), log_in(name))
   hub = friends_of(owner, ["{name}hub"])[0]
   strangers = friends_of(hub, ["{name}0", "{name}1", "{name}2", "{name}3"])
@@ -76,6 +75,8 @@ fn set_up_customer(name: Str) -> Customer {
   _ = owner.delete("/conversations/{name}2/report")
   _ = decline(owner, "{name}2")
   _ = strangers[3].put("/friends/{name}", "")
+  _ = sign_up("{name}pest").post("/logout-all", "")
+  _ = block(owner, "{name}pest")
   Customer {
     people: [owner],
     staff: [log_in("moderator")],
@@ -87,9 +88,11 @@ fn set_up_customer(name: Str) -> Customer {
 test "each route keeps members apart" with scenarios {
   set_time_limit(5m)
   access_test.run(with_server, set_up_customer, [
-    // Anyone may ask for anyone's friendship, or send them a first message.
+    // Anyone may ask for anyone's friendship, send them a first message, or block or unblock them.
     :shared_input("PUT /friends/:name", "name"),
     :shared_input("POST /conversations/:name/messages", "name"),
+    :shared_input("PUT /blocks/:name", "name"),
+    :shared_input("DELETE /blocks/:name", "name"),
   ])
 }
 

@@ -6,6 +6,7 @@
 import error
 import server/http { Response }
 import server/saved_state { Tx }
+import ./blocking
 import ./conversations { MessageText }
 import ./friends { Relation }
 import ./message_routes
@@ -33,7 +34,7 @@ fn outcome_of(edit state: State, tx: Tx, other: Str, write: Write, plan: Plan) -
       :accept => messaging.accept(edit state, tx, other)
       :decline => messaging.decline(edit state, tx, other)
       :set_reported(is_reported) => state.conversations.set_reported(tx, other, is_reported)
-      :ask => return :asked(state.friends.ask(tx, other))
+      :ask => return :asked(blocking.ask(edit state, tx, other))
       :end => state.friends.end(tx, other)
     }
   } catch failure {

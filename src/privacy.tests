@@ -4,8 +4,8 @@ import time
 import server/scenarios { Reply, TestClient, day, move_clock, wait }
 import server/two_worlds
 import ./scenes {
-  accept_from, befriend, change_password, decline, folder, friends_of, line_of, log_in, report,
-  sign_up, used_up_town, with_server, write_to,
+  accept_from, befriend, block, change_password, decline, folder, friends_of, line_of, log_in,
+  report, sign_up, unblock, used_up_town, with_server, write_to,
 }
 
 // Mal tests the friendship for room by writing to another account of their own.
@@ -22,6 +22,8 @@ fn try_every_write(mal: TestClient, name: Str) {
   _ = mal.delete("/conversations/{name}/report")
   _ = mal.put("/friends/{name}", "")
   _ = mal.delete("/friends/{name}")
+  _ = block(mal, name)
+  _ = unblock(mal, name)
   _ = change_password(mal, "a wrong guess", "a new secret")  // A right one would end the session.
 }
 

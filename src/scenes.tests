@@ -43,6 +43,10 @@ pub fn report(reporter: TestClient, name: Str) -> Reply {
   reporter.put("/conversations/{name}/report", "")
 }
 
+pub fn block(blocker: TestClient, name: Str) -> Reply { blocker.put("/blocks/{name}", "") }
+
+pub fn unblock(blocker: TestClient, name: Str) -> Reply { blocker.delete("/blocks/{name}") }
+
 // Returns whom the conversations in one of the client's folders are with.
 pub fn folder(client: TestClient, name: Str) -> List<Text> {
   reply = client.get("/conversations?folder={name}")

@@ -1,6 +1,7 @@
 // The stored data, and the rules that every change to it has to pass.
 import server/saved_state { Tx }
 import server/store
+import ./blocks { Blocks }
 import ./conversations { Conversations }
 import ./friends { Friends }
 import ./pair { Pair }
@@ -13,6 +14,7 @@ pub type State {
   pub conversations: Conversations = Conversations(),
   pub trust: Trust = Trust(),
   pub shortages: Shortages = Shortages(),
+  pub blocks: Blocks = Blocks(),
 }
 
 pub State is store.Tables
@@ -26,7 +28,7 @@ pub State is saved_state.Stored {
   // saved.
   fn rules(before: State, after: State, edit tx: Tx) {
     // A new part won't compile until it's listed here.
-    State { friends, conversations, trust, shortages } = after
+    State { friends, conversations, trust, shortages, blocks } = after
 
     has_consent = friends.has_consent(before.friends, tx.user_id)
     kept_has_consent = tx.keeps_rule("a friendship needs both members to ask", has_consent)
@@ -60,6 +62,14 @@ pub State is saved_state.Stored {
     true_reports = conversations.has_true_reports(before.conversations, tx.user_id)
     kept_true_reports = tx.keeps_rule("nobody makes or withdraws another's report", true_reports)
     proved require kept_true_reports
+
+    true_blockers = blocks.has_true_blockers(before.blocks, tx.user_id)
+    kept_true_blockers = tx.keeps_rule("nobody makes or lifts another's block", true_blockers)
+    proved require kept_true_blockers
+
+    is_apart = blocks.all_changed(before.blocks, (one, other) => after.is_apart(one, other))
+      and friends.all_changed(before.friends, (one, other) => after.is_apart(one, other))
+    tx.guard_rule("nobody befriends or asks a member whom they block", is_apart)
 
     is_counted = trust.is_counted(before.trust)
     tx.guard_rule("every reservation counts toward capacity", is_counted)
@@ -109,6 +119,12 @@ pub State is saved_state.Stored {
 
 fn State.is_backed(self, pair: Pair) -> Bool {
   not @conversations.is_admitted(pair) or @trust.is_reserved_for(pair)
+}
+
+// If `member` blocks `other`, they aren't friends, and `member` isn't asking to be.
+fn State.is_apart(self, member: Str, other: Str) -> Bool {
+  not @blocks.has(member, other)
+    or not (@friends.are_friends(member, other) or @friends.has_asked(member, other))
 }
 
 // `is_backed`, of every conversation. A new server starts out like this, and every change keeps it.

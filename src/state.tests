@@ -93,3 +93,27 @@ test "a change can't count more than 32 friendships as full" {
 
   expect is_saved == (count == 32)
 }
+
+test "a block can't be left beside a friendship, or beside its maker's request" {
+  is_withdrawn = each(true, false)
+  var before = strangers()
+  _ = before.friends.ask(by("ann"), "mal")
+  other = each("hub", "mal")
+  is_saved = is_allowed(before, "ann", (state, tx) => {
+    state.blocks.set(tx, other, true) catch _ { panic("it's her first block") }
+    if is_withdrawn { state.friends.withdraw(tx, other) }
+  })
+
+  expect is_saved == is_withdrawn
+}
+
+test "only the one who's blocked can ask for the friendship" {
+  var before = strangers()
+  before.blocks.set(by("ann"), "mal", true)
+  (member, other) = each(("ann", "mal"), ("mal", "ann"))
+  is_saved = is_allowed(before, member, (state, tx) => {
+    _ = state.friends.ask(tx, other) catch _ { panic("it's their first request") }
+  })
+
+  expect is_saved == (member == "mal")
+}
