@@ -42,7 +42,7 @@ call $cy POST /conversations/ann/accept
 | `GET /blocks` | Lists whom the caller blocks |
 | `POST /conversations/:name/messages` | Sends a `text` of up to 4,000 characters |
 | `GET /conversations/:name/messages` | Lists the messages, newest first |
-| `GET /conversations?folder=` | Lists `inbox` (the default), `requests`, `sent`, `declined` or `spam` |
+| `GET /conversations?folder=` | Lists `inbox` (the default), `requests`, `sent`, `declined`, `spam` or `blocked` |
 | `POST /conversations/:name/accept` | Accepts a stranger's first message |
 | `POST /conversations/:name/decline` | Declines it. Both members then see `is_declined` on its row |
 | `PUT /conversations/:name/report` | Reports it as spam. `DELETE` withdraws the report |

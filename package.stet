@@ -15,6 +15,7 @@ limits src/main.stet
   only src/moderation may use src/shortages.Shortages.worst, src/shortages.Shortages.worst_of
   // So is a block, even from moderators.
   only src/blocking, src/friends, src/state may use src/blocks.Blocks.has, src/blocks.Blocks.all_changed
+  only src/state may use src/conversations.Conversations.is_in_blocked
   // A search's time would show its path, so src/planning.stet runs every one.
   only src/planning may use src/messaging.plan_for, src/messaging.quick_plan_for
   // A removed moderator stays shut out, with their role and their name.

@@ -22,12 +22,14 @@ data Conversation {
   message_count: Size,
   last_at: Moment,
   reporters: List<Text> = [],
+  // Which of the two block the other. It's copied from Blocks, since an index only reads the row.
+  blockers: List<Text> = [],
 }
 
 fn Conversation.is_reported_by(self, member: Str) -> Bool { @reporters.has(member) }
 
 // Where a member finds a conversation. `sent` has their own first messages that aren't open.
-pub type Folder = inbox | requests | sent | spam | declined
+pub type Folder = inbox | requests | sent | spam | declined | blocked
 
 fn Conversation.folder_for(self, member: Str) -> Folder {
   // No unanswered message gets into an inbox by any other way than being admitted.
@@ -35,6 +37,10 @@ fn Conversation.folder_for(self, member: Str) -> Folder {
     @stage is :open or (@stage is :admitted and member != @starter)
   }
 
+  // A member's block comes before everything else, and nobody else's has any effect.
+  claim (result is :blocked) == @blockers.has(member)
+
+  if @blockers.has(member) { return :blocked }
   folder_of(@is_reported_by(member), @stage, @starter == member)
 }
 
@@ -83,6 +89,11 @@ pub fn Conversations.was_sent_to(self, member: Str, other: Str) -> Bool {
 
 pub fn Conversations.has_reported(self, member: Str, other: Str) -> Bool {
   @rows.get(Pair.of(member, other)) is some(conversation) and conversation.is_reported_by(member)
+}
+
+// Whether `member` finds their conversation with `other` in `blocked`.
+pub fn Conversations.is_in_blocked(self, member: Str, other: Str) -> Bool {
+  @rows.get(Pair.of(member, other)) is some(conversation) and conversation.blockers.has(member)
 }
 
 // This is only for moderators' counts.
@@ -195,6 +206,14 @@ pub fn Conversations.set_reported(edit self, tx: Tx, other: Str, is_reported: Bo
   @rows.put(pair, conversation)
 }
 
+// Moves any conversation with `other` into or out of `member`'s `blocked`.
+pub fn Conversations.set_blocked(edit self, member: Str, other: Str, is_blocked: Bool) {
+  _ = @rows.update(Pair.of(member, other), conversation => {
+    conversation.blockers.retain(blocker => blocker != member)
+    if is_blocked { conversation.blockers.push(member) }
+  })
+}
+
 // Returns the new message's number.
 pub fn Conversations.add_message(edit self, tx: Tx, recipient: Str, text: MessageText) -> Int {
   pair = Pair.of(tx.user_id, recipient)
@@ -222,10 +241,21 @@ pub fn Conversations.all_answered(
 ) -> Bool {
   @rows.all_changes(before.rows, (pair, old_row, new_row) => {
     row = new_row else return true
-    is_decided = row.stage is :open | :declined and old_row?.stage != row.stage
-    is_written_in = old_row?.message_count != row.message_count
-    row.starter == member or not (is_decided or is_written_in) or rule(pair)
+    row.starter == member or not is_addressed(old_row, row) or rule(pair)
   })
+}
+
+// Whether `rule` is true of each pair whose conversation has been opened, declined or written in.
+pub fn Conversations.all_addressed(self, before: Conversations, rule: fn(Pair) -> Bool) -> Bool {
+  @rows.all_changes(before.rows, (pair, old_row, new_row) => {
+    row = new_row else return true
+    not is_addressed(old_row, row) or rule(pair)
+  })
+}
+
+fn is_addressed(old_row: Conversation?, row: Conversation) -> Bool {
+  is_decided = row.stage is :open | :declined and old_row?.stage != row.stage
+  is_decided or old_row?.message_count != row.message_count
 }
 
 // A message is added by its author, to a conversation of their own, and is never edited.
@@ -335,7 +365,7 @@ pub spec fn Conversations.count_in(self, pair: Pair) -> Int {
 }
 
 // This is `before` with one more message between the pair. Apart from that, only the stage of their
-// conversation may differ.
+// conversation may differ, and a new one may start out blocked.
 pub spec fn Conversations.has_one_more(
   self,
   before: Conversations,
@@ -348,6 +378,7 @@ pub spec fn Conversations.has_one_more(
   key = (pair, row.message_count)
   row.starter == (old_row?.starter else tx.user_id)
     and row.reporters == (old_row?.reporters else [])
+    and (old_row is none or old_row?.blockers == row.blockers)
     and row.message_count == before.count_in(pair) + 1
     and row.last_at == tx.now
     and @messages.row(key) == Message { author: tx.user_id, text, sent_at: tx.now }

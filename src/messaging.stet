@@ -1,6 +1,7 @@
 // What happens when a member sends, accepts or declines a message. `tx.user_id` is that member.
 import error
 import server/saved_state { Tx }
+import ./blocking
 import ./conversations { MessageText, Stage }
 import ./pair { Pair }
 import ./state { State }
@@ -86,13 +87,14 @@ pub fn send(edit state: State, tx: Tx, recipient: Str, text: MessageText, plan: 
     fail error.bad_request("you can't write to yourself", code: "yourself")
   }
 
-  refuse_if_reported(state, tx, recipient)
+  refuse_if_blocked_or_reported(state, tx, recipient)
   pair = Pair.of(sender, recipient)
   are_friends = state.friends.are_friends(sender, recipient)
 
   if not state.conversations.has(pair) {
     stage = if are_friends { :open } else { admit(edit state, tx, recipient, plan) }
     state.conversations.start(tx, recipient, stage)
+    blocking.file_conversation(edit state, recipient, sender)
   } else if state.conversations.was_sent_to(sender, recipient) {
     accept(edit state, tx, recipient)
   } else if are_friends {
@@ -129,7 +131,7 @@ pub fn accept(edit state: State, tx: Tx, other: Str) {
 
   pair = Pair.of(tx.user_id, other)
   if not state.conversations.has(pair) { fail error.not_found() }
-  refuse_if_reported(state, tx, other)
+  refuse_if_blocked_or_reported(state, tx, other)
 
   if state.conversations.was_sent_to(tx.user_id, other) {
     state.conversations.open(pair)
@@ -150,7 +152,7 @@ pub fn decline(edit state: State, tx: Tx, other: Str) {
 
   pair = Pair.of(tx.user_id, other)
   if not state.conversations.has(pair) { fail error.not_found() }
-  refuse_if_reported(state, tx, other)
+  refuse_if_blocked_or_reported(state, tx, other)
 
   if state.conversations.is_open(pair) or not state.conversations.was_sent_to(tx.user_id, other) {
     fail error.conflict("no first message of theirs is waiting", code: "nothing_to_decline")
@@ -170,8 +172,10 @@ pub fn expire(edit state: State, edit tx: Tx, pair: Pair) {
   if state.trust.expire(tx.now, pair) { state.conversations.demote(pair) }
 }
 
-// A member has to withdraw their own report first, so that a slip can't free a spammer's units.
-fn refuse_if_reported(state: State, tx: Tx, other: Str) {
+// A member has to undo their own block or report first, so that a slip can't free a spammer's
+// units.
+fn refuse_if_blocked_or_reported(state: State, tx: Tx, other: Str) {
+  blocking.refuse_if_blocked(state, tx, other)
   if state.conversations.has_reported(tx.user_id, other) {
     fail error.conflict("you've reported this conversation", code: "reported_by_you")
   }
@@ -185,6 +189,7 @@ fn not_accepted() -> error.Error {
 
 spec fn is_refused(state: State, sender: Str, recipient: Str) -> Bool {
   sender == recipient
+    or state.blocks.has(sender, recipient)
     or state.conversations.has_reported(sender, recipient)
     or (state.conversations.has(Pair.of(sender, recipient))
       and not may_talk(state, sender, recipient))
@@ -196,12 +201,13 @@ spec fn may_talk(state: State, sender: Str, recipient: Str) -> Bool {
     or state.conversations.was_sent_to(sender, recipient)
 }
 
-// `other` began their conversation, and `member` doesn't have it reported.
+// `other` began their conversation, and `member` doesn't have it reported or them blocked.
 spec fn can_accept(state: State, member: Str, other: Str) -> Bool {
   state.is_valid()
     and member != other
     and state.conversations.starter_of(Pair.of(member, other)) == other
     and not state.conversations.has_reported(member, other)
+    and not state.blocks.has(member, other)
 }
 
 // The conversation is open, and any units that it held are free.

@@ -105,7 +105,7 @@ test "a sender can't tell which path was used, or whether there was one" with sc
 // Reads all that Mal can of their conversations, one item to a page, so that the cursors and the
 // order are compared too.
 fn read_everything(mal: TestClient) {
-  for name in ["inbox", "requests", "sent", "spam", "declined"] {
+  for name in ["inbox", "requests", "sent", "spam", "declined", "blocked"] {
     var cursor = ""
     loop {
       page = mal.get("/conversations?folder={name}&limit=1&from={cursor}")

@@ -55,7 +55,7 @@ pub fn folder(client: TestClient, name: Str) -> List<Text> {
 
 // Returns the names of the client's folders that list their conversation with `name`.
 pub fn folders_with(client: TestClient, name: Str) -> List<Text> {
-  all: List<Text> = ["inbox", "requests", "sent", "spam", "declined"]
+  all: List<Text> = ["inbox", "requests", "sent", "spam", "declined", "blocked"]
   all.filter(wanted => folder(client, wanted).has(name))
 }
 

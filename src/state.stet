@@ -71,6 +71,20 @@ pub State is saved_state.Stored {
       and friends.all_changed(before.friends, (one, other) => after.is_apart(one, other))
     tx.guard_rule("nobody befriends or asks a member whom they block", is_apart)
 
+    is_silent = conversations.all_addressed(before.conversations, pair => {
+      not pair.has(tx.user_id) or not blocks.has(tx.user_id, pair.other(tx.user_id))
+    })
+
+    kept_silent = tx.keeps_rule("nobody writes to or answers a member whom they block", is_silent)
+    proved require kept_silent
+
+    is_filed = blocks.all_changed(before.blocks, (one, other) => after.is_filed(one, other))
+      and conversations.all_changed(before.conversations, pair => {
+        after.is_filed(pair.low, pair.high) and after.is_filed(pair.high, pair.low)
+      })
+
+    tx.guard_rule("a conversation is in `blocked` for just as long as the block lasts", is_filed)
+
     is_counted = trust.is_counted(before.trust)
     tx.guard_rule("every reservation counts toward capacity", is_counted)
 
@@ -90,10 +104,13 @@ pub State is saved_state.Stored {
       pair = Pair.of(tx.user_id, sender)
       (conversations.is_open(pair) or conversations.is_declined(pair))
         and not conversations.has_reported(tx.user_id, sender)
+        and not blocks.has(tx.user_id, sender)
     })
 
-    kept_freed_rightly =
-      tx.keeps_rule("only an answer frees units early, and not under a report", freed_rightly)
+    kept_freed_rightly = tx.keeps_rule(
+      "only an answer frees units early, and not under a report or a block",
+      freed_rightly,
+    )
     proved require kept_freed_rightly
 
     answers_free = conversations.all_answered(before.conversations, tx.user_id, pair => {
@@ -125,6 +142,11 @@ fn State.is_backed(self, pair: Pair) -> Bool {
 fn State.is_apart(self, member: Str, other: Str) -> Bool {
   not @blocks.has(member, other)
     or not (@friends.are_friends(member, other) or @friends.has_asked(member, other))
+}
+
+fn State.is_filed(self, member: Str, other: Str) -> Bool {
+  not @conversations.has(Pair.of(member, other))
+    or @conversations.is_in_blocked(member, other) == @blocks.has(member, other)
 }
 
 // `is_backed`, of every conversation. A new server starts out like this, and every change keeps it.

@@ -107,6 +107,55 @@ test "a block can't be left beside a friendship, or beside its maker's request" 
   expect is_saved == is_withdrawn
 }
 
+fn State.block_mal(edit self, tx: Tx, is_blocked: Bool) {
+  @blocks.set(tx, "mal", is_blocked) catch _ { panic("it's her only block") }
+}
+
+test "a conversation can't be left out of `blocked`, or left in it" {
+  (was_blocked, is_blocked, is_filed) = (each(true, false), each(true, false), each(true, false))
+  var before = admitted()
+  before.block_mal(by("ann"), was_blocked)
+  before.conversations.set_blocked("ann", "mal", was_blocked)
+  is_saved = is_allowed(before, "ann", (state, tx) => {
+    state.block_mal(tx, is_blocked)
+    state.conversations.set_blocked("ann", "mal", is_filed)
+  })
+
+  expect is_saved == (is_filed == is_blocked)
+}
+
+test "a blocked member's first message can't be put in another folder" {
+  is_filed = each(true, false)
+  var before = strangers()
+  before.block_mal(by("ann"), true)
+  is_saved = is_allowed(before, "mal", (state, tx) => {
+    state.start_with_ann(tx, :requested)
+    state.conversations.set_blocked("ann", "mal", is_filed)
+  })
+
+  expect is_saved == is_filed
+}
+
+test "a member can't answer someone whom they block, or free their units" {
+  (is_blocked, step) = (each(true, false), each("accept", "decline", "write", "free"))
+  pair = Pair.of("mal", "ann")
+  var before = admitted()
+  if step == "write" or step == "free" { before.conversations.open(pair) }
+  if step != "free" { before.trust.release("mal", "ann") }
+  before.block_mal(by("ann"), is_blocked)
+  before.conversations.set_blocked("ann", "mal", is_blocked)
+  is_saved = is_allowed(before, "ann", (state, tx) => {
+    match step {
+      "accept" => state.conversations.open(pair)
+      "decline" => state.conversations.decline(pair)
+      "write" => _ = state.conversations.add_message(tx, "mal", "hello")
+      else => state.trust.release("mal", "ann")
+    }
+  })
+
+  expect is_saved == not is_blocked
+}
+
 test "only the one who's blocked can ask for the friendship" {
   var before = strangers()
   before.blocks.set(by("ann"), "mal", true)
