@@ -120,15 +120,17 @@ type Other = Int where 0 <= it < 8
 type Second = Int where 0 <= it < 3
 type SmallLimit = Int where 1 <= it <= 3
 
-// One of member 4's conversations. The last two fields are the secrets.
+// One of member 4's conversations. The last three fields are the secrets.
 data Sample {
   other: Other,
   is_starter: Bool,
   stage: Stage,
   second: Second,
   has_reported: Bool,
+  has_blocked: Bool,
   is_admitted: Bool,
   is_reported: Bool,
+  is_blocked: Bool,
 }
 
 fn conversations_of(samples: [Sample], has_secrets: Bool) -> Conversations {
@@ -148,6 +150,8 @@ fn conversations_of(samples: [Sample], has_secrets: Bool) -> Conversations {
 
     if has_secrets and sample.is_reported { conversation.reporters.push(other) }
     if sample.has_reported { conversation.reporters.push("4") }
+    if has_secrets and sample.is_blocked { conversation.blockers.push(other) }
+    if sample.has_blocked { conversation.blockers.push("4") }
     conversations.rows.put(Pair.of("4", other), conversation)
     if has_secrets { conversations.rows.put(Pair.of("40", other), conversation) }
   }

@@ -2,7 +2,9 @@
 // model calls nothing of the code's. Where several paths would do, it checks the code's choice.
 import error
 import server/saved_state { Tx }
+import ./blocking
 import ./conversations { Folder }
+import ./friends { Relation }
 import ./messaging
 import ./pair { Pair }
 import ./state { State }
@@ -14,6 +16,7 @@ type Days = Int where 1 <= it <= 60
 
 type Step =
   | befriend(Member, Member)
+  | ask(Member, Member)
   | unfriend(Member, Member)
   | write(Member, Member)
   | write_to_all(Member)
@@ -21,6 +24,8 @@ type Step =
   | decline(Member, Member)
   | report(Member, Member)
   | withdraw(Member, Member)
+  | block(Member, Member)
+  | unblock(Member, Member)
   | pass(Days)
 
 data Hold { from: Int, to: Int, path: List<Int>, last_day: Int }
@@ -31,6 +36,8 @@ type Model {
   today: Int = 0,
   friends: Set<(Int, Int)> = Set(),
   ever_friends: Set<(Int, Int)> = Set(),
+  asked: Set<(Int, Int)> = Set(),
+  blocked: Set<(Int, Int)> = Set(),
   started: Set<(Int, Int)> = Set(),
   open: Set<(Int, Int)> = Set(),
   declined: Set<(Int, Int)> = Set(),
@@ -79,7 +86,9 @@ fn Model.has_heard_from(self, member: Int, other: Int) -> Bool {
 }
 
 fn Model.may_accept(self, member: Int, sender: Int) -> Bool {
-  @has_heard_from(member, sender) and not @reported.has((member, sender))
+  @has_heard_from(member, sender)
+    and not @reported.has((member, sender))
+    and not @blocked.has((member, sender))
 }
 
 fn Model.may_decline(self, member: Int, sender: Int) -> Bool {
@@ -87,7 +96,7 @@ fn Model.may_decline(self, member: Int, sender: Int) -> Bool {
 }
 
 fn Model.may_write(self, from: Int, to: Int) -> Bool {
-  if from == to or @reported.has((from, to)) { return false }
+  if from == to or @reported.has((from, to)) or @blocked.has((from, to)) { return false }
   not @started.has((from, to)) or @open.has((from, to)) or @friends.has((from, to))
 }
 
@@ -102,12 +111,22 @@ fn Model.decline(edit self, member: Int, sender: Int) {
 }
 
 fn Model.folder_of(self, member: Int, other: Int) -> Folder? {
+  if not @started.has((member, other)) and not @started.has((other, member)) { return none }
+  if @blocked.has((member, other)) { return :blocked }
   if @reported.has((member, other)) { return :spam }
   if @declined.has((member, other)) { return :declined }
   if @open.has((member, other)) { return :inbox }
   if @started.has((member, other)) { return :sent }
   if @holds.any(hold => (hold.from, hold.to) == (other, member)) { return :inbox }
-  if @started.has((other, member)) { :requests } else { none }
+  :requests
+}
+
+fn Model.lists(self, member: Int, relation: Relation, other: Int) -> Bool {
+  match relation {
+    :friend => @friends.has((member, other))
+    :outgoing => @asked.has((member, other))
+    :incoming => @asked.has((other, member)) and not @blocked.has((member, other))
+  }
 }
 
 type World { state: State = State {}, model: Model = Model {} }
@@ -172,19 +191,45 @@ fn World.set_reported(edit self, member: Int, other: Int, is_reported: Bool) {
   if is_saved and is_reported { @model.reported.add((member, other)) }
 }
 
+fn World.ask(edit self, member: Int, other: Int) {
+  is_saved = @change(member, (state, tx) => { _ = blocking.ask(edit state, tx, "{other}") })
+  expect is_saved == (member != other and not @model.blocked.has((member, other)))
+  if not is_saved or @model.friends.has((member, other)) { return }
+
+  @model.asked.add((member, other))
+  if not @model.asked.has((other, member)) { return }
+  for link in [(member, other), (other, member)] {
+    @model.asked.swap_remove(link)
+    @model.friends.add(link)
+    @model.ever_friends.add(link)
+  }
+}
+
+fn World.set_blocked(edit self, member: Int, other: Int, is_blocked: Bool) {
+  is_saved =
+    @change(member, (state, tx) => blocking.set_blocked(edit state, tx, "{other}", is_blocked))
+  expect is_saved == (member != other)
+  @model.blocked.swap_remove((member, other))
+  if not is_saved or not is_blocked { return }
+
+  @model.blocked.add((member, other))
+  @model.asked.swap_remove((member, other))
+  for link in [(member, other), (other, member)] { @model.friends.swap_remove(link) }
+}
+
 fn World.take_step(edit self, step: Step) {
   match step {
-    :befriend(one, other) => if one != other {
-      expect @change(one, (state, tx) => { _ = state.friends.ask(tx, "{other}") })
-      expect @change(other, (state, tx) => { _ = state.friends.ask(tx, "{one}") })
-      for link in [(one, other), (other, one)] {
-        @model.friends.add(link)
-        @model.ever_friends.add(link)
-      }
+    :befriend(one, other) => {
+      @ask(one, other)
+      @ask(other, one)
     }
+    :ask(member, other) => @ask(member, other)
     :unfriend(one, other) => {
       _ = @change(one, (state, tx) => state.friends.end(tx, "{other}"))
-      for link in [(one, other), (other, one)] { @model.friends.swap_remove(link) }
+      for link in [(one, other), (other, one)] {
+        @model.friends.swap_remove(link)
+        @model.asked.swap_remove(link)
+      }
     }
     :write(from, to) => @write(from, to)
     :write_to_all(from) => for to in 0..member_count { @write(from, to) }
@@ -200,6 +245,8 @@ fn World.take_step(edit self, step: Step) {
     }
     :report(member, other) => @set_reported(member, other, true)
     :withdraw(member, other) => @set_reported(member, other, false)
+    :block(member, other) => @set_blocked(member, other, true)
+    :unblock(member, other) => @set_blocked(member, other, false)
     :pass(days) => {
       @model.today += days
       for hold in copy @model.holds {
@@ -252,6 +299,27 @@ test "each folder has what the model says" (parents: [Member; 7], steps: List<St
         expect summary.is_declined
           == [(member, other), (other, member)].any(link => world.model.declined.has(link))
       }
+    }
+  }
+}
+
+test "each list of friends, requests or blocks has what the model says" (
+  parents: [Member; 7],
+  steps: List<Step>,
+) {
+  var world = world_of(parents)
+  for member in 0..member_count { world.take_step(:ask(member, 0)) }
+  for step in steps { world.take_step(step) }
+
+  World { state, model } = world
+  everyone = List.filled_by(member_count, member => member)
+  for member in everyone {
+    blocked = everyone.filter(other => model.blocked.has((member, other)))
+    expect state.blocks.page("{member}", "", 50).items == blocked.map(other => "{other}")
+    for relation in Relation.all {
+      listed = state.friends.page("{member}", relation, state.blocks, "", 50).items
+      expected = everyone.filter(other => model.lists(member, relation, other))
+      expect listed == expected.map(other => "{other}")
     }
   }
 }

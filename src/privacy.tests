@@ -194,3 +194,38 @@ test "a sender can't tell on day 90 that their message had been admitted or repo
     try_every_write(mal_again, "ann")
   })
 }
+
+test "a member can't tell a block from an ended friendship or request, even with a second account"
+    with scenarios {
+  set_time_limit(5m)
+  (ann_asks, mal_asks, has_written) =
+    each((true, true, true), (true, false, false), (false, true, false), (false, false, true))
+  two_worlds.run(with_server, worlds => {
+    hub = sign_up("hub")
+    [mal, ann, a, b, c] =
+      friends_of(hub, ["mal", "ann", "a", "b", "c"]) else panic("there are five")
+    if ann_asks { _ = ann.put("/friends/mal", "") }
+    if mal_asks { _ = mal.put("/friends/ann", "") }
+    if has_written { _ = write_to(mal, "ann") }
+
+    moderator = log_in("moderator")
+    _ = worlds.secretly_either(
+      owner: ann,
+      outsiders: [mal, c, moderator],
+      () => block(ann, "mal"),
+      () => if ann_asks { ann.delete("/friends/mal") } else { ann.get("/friends") },
+    )
+
+    _ = write_to(mal, "ann")
+    for accomplice in [a, b] { expect probe(mal, accomplice) }
+    expect probe(mal, c) == (ann_asks and mal_asks)  // Only a friend's message took no unit.
+    _ = mal.put("/friends/ann", "")
+    for relation in ["friend", "incoming", "outgoing"] {
+      _ = mal.get("/friends?relation={relation}")
+    }
+
+    _ = moderator.get("/moderation/shortages")
+    read_everything(mal)
+    for outsider in [mal, c, moderator] { try_every_write(outsider, "ann") }
+  })
+}
