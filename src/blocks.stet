@@ -26,6 +26,7 @@ pub fn Blocks.page(self, member: Str, cursor: Str, limit: Int) -> Page<Text> {
 pub fn Blocks.set(edit self, tx: Tx, other: Str, is_blocked: Bool) {
   // The routes and the rules both ask `has`, so this keeps them from sharing a mistake.
   claim if succeeds { @has(tx.user_id, other) == is_blocked }
+  claim if succeeds { @has_set(old self, tx, other, is_blocked) }
 
   member = tx.user_id
   if other == member {
@@ -53,4 +54,33 @@ pub fn Blocks.has_true_blockers(self, before: Blocks, member: Str) -> Bool {
 // Whether `rule` is true of who blocks and whom they block, for each block that's made or lifted.
 pub fn Blocks.all_changed(self, before: Blocks, rule: fn(Str, Str) -> Bool) -> Bool {
   @rows.all_changes(before.rows, ((blocker, blocked), _, _) => rule(blocker, blocked))
+}
+
+// ## For proofs
+
+// `member` has the same blocks in both.
+pub spec fn Blocks.looks_same(self, twin: Blocks, member: Str) -> Bool {
+  @rows.count_in(:under(member)) == twin.rows.count_in(:under(member))
+    and every other: Text { @rows.row((member, other)) == twin.rows.row((member, other)) }
+}
+
+// This is `before` with the member's block of `other` made or lifted.
+pub spec fn Blocks.has_set(self, before: Blocks, tx: Tx, other: Str, is_blocked: Bool) -> Bool {
+  key = (tx.user_id, other)
+  @rows.differs_only_at(before.rows, key)
+    and @rows.row(key) == if is_blocked { some(before.rows.row(key) else tx.now) } else { none }
+}
+
+pub proof fn set_keeps_looks(
+  before: (Blocks, Blocks),
+  after: (Blocks, Blocks),
+  member: Str,
+  tx: Tx,
+  other: Str,
+  is_blocked: Bool,
+) {
+  require before.0.looks_same(before.1, member)
+  require after.0.has_set(before.0, tx, other, is_blocked)
+  require after.1.has_set(before.1, tx, other, is_blocked)
+  claim after.0.looks_same(after.1, member)
 }

@@ -208,6 +208,9 @@ pub fn Conversations.set_reported(edit self, tx: Tx, other: Str, is_reported: Bo
 
 // Moves any conversation with `other` into or out of `member`'s `blocked`.
 pub fn Conversations.set_blocked(edit self, member: Str, other: Str, is_blocked: Bool) {
+  claim if @has(Pair.of(member, other)) { @is_in_blocked(member, other) == is_blocked }
+  claim member == other or @is_in_blocked(other, member) == (old self).is_in_blocked(other, member)
+
   _ = @rows.update(Pair.of(member, other), conversation => {
     conversation.blockers.retain(blocker => blocker != member)
     if is_blocked { conversation.blockers.push(member) }
@@ -365,20 +368,25 @@ pub spec fn Conversations.count_in(self, pair: Pair) -> Int {
 }
 
 // This is `before` with one more message between the pair. Apart from that, only the stage of their
-// conversation may differ, and a new one may start out blocked.
+// conversation may differ. A new one starts out with `first_blockers`.
 pub spec fn Conversations.has_one_more(
   self,
   before: Conversations,
   tx: Tx,
   pair: Pair,
   text: MessageText,
+  first_blockers: [Text],
 ) -> Bool {
   row = @rows.row(pair) else return false
   old_row = before.rows.row(pair)
   key = (pair, row.message_count)
   row.starter == (old_row?.starter else tx.user_id)
     and row.reporters == (old_row?.reporters else [])
-    and (old_row is none or old_row?.blockers == row.blockers)
+    and if old_row is some(earlier) {
+      row.blockers == earlier.blockers
+    } else {
+      row.blockers == first_blockers
+    }
     and row.message_count == before.count_in(pair) + 1
     and row.last_at == tx.now
     and @messages.row(key) == Message { author: tx.user_id, text, sent_at: tx.now }

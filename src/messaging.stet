@@ -53,11 +53,14 @@ pub data StalePlan {}
 pub fn send(edit state: State, tx: Tx, recipient: Str, text: MessageText, plan: Plan) -> Int {
   // The message is saved as it was written, and no other conversation changes.
   claim identical(state.friends, (old state).friends)
+    and identical(state.blocks, (old state).blocks)
   claim if succeeds {
     pair = Pair.of(tx.user_id, recipient)
+    blockers: [Text] = if state.blocks.has(recipient, tx.user_id) { [recipient] } else { [] }
     result == (old state).conversations.count_in(pair) + 1
-      and state.conversations.has_one_more((old state).conversations, tx, pair, text)
+      and state.conversations.has_one_more((old state).conversations, tx, pair, text, blockers)
       and state.conversations.is_open(pair) == may_talk(old state, tx.user_id, recipient)
+      and not state.conversations.is_declined(pair)
   }
 
   // Nothing else is refused, and only a stranger's first message ever has to be planned again.

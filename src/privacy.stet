@@ -1,5 +1,5 @@
-// Proofs that a member learns nothing of paths, of reports against them, or of other people's
-// conversations. Nothing calls this code.
+// Proofs that a member learns nothing of paths, of reports or blocks against them, or of other
+// people's conversations. Nothing calls this code.
 //
 // They compare two States that differ only in those secrets. The member gets the same replies from
 // both, and after the next change, the two still differ only in secrets. views.stet covers folders.
@@ -7,6 +7,7 @@ import error
 import server/http { Response }
 import server/saved_state { Tx }
 import ./blocking
+import ./blocks
 import ./conversations { MessageText }
 import ./friends { Relation }
 import ./message_routes
@@ -16,11 +17,24 @@ import ./state { State }
 
 // The reservations and the shortages are left out, so they may differ in any way.
 spec fn looks_same(one: State, twin: State, member: Str) -> Bool {
-  identical(one.friends, twin.friends) and one.conversations.looks_same(twin.conversations, member)
+  identical(one.friends, twin.friends)
+    and one.conversations.looks_same(twin.conversations, member)
+    and one.blocks.looks_same(twin.blocks, member)
 }
 
 // Every route that changes the State. Add a case for each new one.
-pub type Write = send(MessageText) | accept | decline | set_reported(Bool) | ask | end
+pub type Write =
+  | send(MessageText)
+  | accept
+  | decline
+  | set_reported(Bool)
+  | ask
+  | end
+  | set_blocked(Bool)
+
+spec fn Write.text(self) -> MessageText? {
+  if self is :send(text) { text } else { none }
+}
 
 // A stale plan never reaches the client, since the handler plans again.
 type Outcome = sent(Response) | asked(Relation) | done | refused(error.Error) | stale
@@ -28,6 +42,20 @@ type Outcome = sent(Response) | asked(Relation) | done | refused(error.Error) | 
 fn Outcome.is_saved(self) -> Bool { self is :sent(_) | :asked(_) | :done }
 
 fn outcome_of(edit state: State, tx: Tx, other: Str, write: Write, plan: Plan) -> Outcome {
+  claim write is :set_blocked(_) or identical(state.blocks, (old state).blocks)
+  claim if result.is_saved() and write is :set_blocked(is_blocked) {
+    state.blocks.has_set((old state).blocks, tx, other, is_blocked)
+  }
+
+  claim if result.is_saved() {
+    state.conversations.differs_only_at(
+      (old state).conversations,
+      tx,
+      Pair.of(tx.user_id, other),
+      write.text(),
+    )
+  }
+
   {
     match write {
       :send(text) => return :sent(message_routes.reply_to_send(edit state, tx, other, text, plan))
@@ -36,6 +64,7 @@ fn outcome_of(edit state: State, tx: Tx, other: Str, write: Write, plan: Plan) -
       :set_reported(is_reported) => state.conversations.set_reported(tx, other, is_reported)
       :ask => return :asked(blocking.ask(edit state, tx, other))
       :end => state.friends.end(tx, other)
+      :set_blocked(is_blocked) => blocking.set_blocked(edit state, tx, other, is_blocked)
     }
   } catch failure {
     return match failure {
@@ -65,7 +94,7 @@ pub fn own_write_tells_nothing(
   twin_outcome = outcome_of(edit twin, tx, other, write, twin_plan)
   if outcome is :stale or twin_outcome is :stale { return proof_only(true) }
 
-  prove if looked_same { outcome.is_saved() == twin_outcome.is_saved() }
+  prove if looked_same { outcome.is_saved() == twin_outcome.is_saved() } by { cases write }
   prove if looked_same { identical(outcome, twin_outcome) }
 
   prove if looked_same and outcome.is_saved() and write is :accept | :decline {
@@ -113,28 +142,56 @@ pub fn others_write_tells_nothing(
   if is_from_stranger { return proof_only(true) }
 
   spec looked_same = looks_same(one, twin, member)
+  spec had = one.conversations.has(Pair.of(tx.user_id, other))
   outcome = outcome_of(edit one, tx, other, write, plan)
   twin_outcome = outcome_of(edit twin, tx, other, write, twin_plan)
   if not outcome.is_saved() or not twin_outcome.is_saved() { return proof_only(true) }
 
-  prove if looked_same and write is :send(_) {
-    one.conversations.looks_same(twin.conversations, member)
+  spec pair = Pair.of(tx.user_id, other)
+  prove if looked_same and pair.has(member) and write is :accept | :decline {
+    one.conversations.row_looks_same(twin.conversations, pair, member)
   }
 
-  prove if looked_same and write is :accept | :decline {
-    one.conversations.looks_same(twin.conversations, member)
+  prove if looked_same and pair.has(member) and write is :set_reported(_) {
+    one.conversations.row_looks_same(twin.conversations, pair, member)
   }
 
-  prove if looked_same and write is :set_reported(_) {
-    one.conversations.looks_same(twin.conversations, member)
+  prove if looked_same and pair.has(member) and write is :ask | :end {
+    one.conversations.row_looks_same(twin.conversations, pair, member)
+  }
+
+  prove if looked_same and pair.has(member) and write is :set_blocked(_) {
+    one.conversations.row_looks_same(twin.conversations, pair, member)
+  }
+
+  prove if looked_same and pair.has(member) and write is :send(_) and not had {
+    one.conversations.row_looks_same(twin.conversations, pair, member)
+  }
+
+  prove if looked_same and pair.has(member) and write is :send(_) and had {
+    one.conversations.row_looks_same(twin.conversations, pair, member)
+  }
+
+  prove if looked_same { one.conversations.looks_same(twin.conversations, member) }
+  prove if looked_same { one.blocks.looks_same(twin.blocks, member) } by {
+    if write is :set_blocked(is_blocked) {
+      blocks.set_keeps_looks(
+        ((old one).blocks, (old twin).blocks),
+        (one.blocks, twin.blocks),
+        member,
+        tx,
+        other,
+        is_blocked,
+      )
+    }
   }
 
   prove if looked_same { identical(one.friends, twin.friends) }
   proof_only(if looked_same { looks_same(one, twin, member) })
 }
 
-// Making or withdrawing a report is a secret from everyone else, and so is a message, an
-// acceptance or a decline between two other people.
+// Making or withdrawing a report is a secret from everyone else, and so is lifting a block. So is a
+// message, an acceptance or a decline between two other people.
 pub fn write_is_secret(
   edit state: State,
   member: Str,
@@ -149,11 +206,22 @@ pub fn write_is_secret(
     :set_reported(_) => member != tx.user_id
     :send(_) | :accept | :decline => member != tx.user_id and member != other
     :ask | :end => false
+    :set_blocked(is_blocked) => member != tx.user_id and not is_blocked
   }
 
   spec before = state
   is_saved = outcome_of(edit state, tx, other, write, plan).is_saved()
-  prove if is_secret and is_saved { looks_same(before, state, member) }
+  prove if is_secret and is_saved { identical(before.friends, state.friends) } by { cases write }
+  prove if is_secret and is_saved { before.blocks.looks_same(state.blocks, member) } by {
+    cases write
+  }
+
+  prove if is_secret and is_saved {
+    before.conversations.looks_same(state.conversations, member)
+  } by {
+    cases write
+  }
+
   proof_only(if is_secret and is_saved { looks_same(before, state, member) })
 }
 

@@ -130,6 +130,10 @@ pub State is saved_state.Stored {
       proved require if before.trust.wastes_nothing() { trust.wastes_nothing() }
       proved require if before.is_paid_by_starters() { after.is_paid_by_starters() }
       proved require if before.is_paid_by_starters() and before.trust.is_valid() { answers_free }
+
+      // So are the two on blocks.
+      proved require if before.is_all_apart() { is_apart and after.is_all_apart() }
+      proved require if before.is_all_filed() { is_filed and after.is_all_filed() }
     }
   }
 }
@@ -165,9 +169,24 @@ pub spec fn State.is_paid_by_starters(self) -> Bool {
   }
 }
 
-// All that a new server starts out with, and that every change keeps.
+pub spec fn State.is_all_apart(self) -> Bool {
+  every member: Text {
+    every other: Text { @is_apart(member, other) }
+  }
+}
+
+pub spec fn State.is_all_filed(self) -> Bool {
+  every member: Text {
+    every other: Text { @is_filed(member, other) }
+  }
+}
+
+// All that a new server's units start out with, and that every change keeps.
 pub spec fn State.is_valid(self) -> Bool {
   @is_all_backed() and @is_paid_by_starters() and @trust.is_valid() and @trust.wastes_nothing()
 }
 
-pub proof fn new_state_is_valid() { claim State {}.is_valid() }
+pub proof fn new_state_is_valid() {
+  claim State {}.is_valid()
+  claim State {}.is_all_apart() and State {}.is_all_filed()
+}

@@ -51,16 +51,18 @@ pub fn folder_has_just_own(
   proof_only(has_just_own and is_latest_first and shows_only_those)
 }
 
-// A member's folder and summary are the same whatever the other has reported. For a first message's
-// sender, they're also the same whether or not it was admitted.
+// A member's folder and summary are the same whatever the other has reported or blocked. For a
+// first message's sender, they're also the same whether or not it was admitted.
 pub proof fn view_hides_reports_and_admission(
   one: Conversation,
   twin: Conversation,
   member: Str,
   other: Str,
 ) {
-  require twin == Conversation { ..one, stage: twin.stage, reporters: twin.reporters }
+  require twin
+    == Conversation { ..one, stage: twin.stage, reporters: twin.reporters, blockers: twin.blockers }
   require twin.reporters.has(member) == one.reporters.has(member)
+  require twin.blockers.has(member) == one.blockers.has(member)
   require twin.stage == one.stage
     or (member == one.starter and one.is_unanswered() and twin.is_unanswered())
   claim one.folder_for(member) == twin.folder_for(member)
@@ -68,7 +70,7 @@ pub proof fn view_hides_reports_and_admission(
 }
 
 // Two sets of conversations differ only in what's kept from `member`: other people's conversations,
-// reports against them, and whether their own first messages were admitted.
+// reports and blocks against them, and whether their own first messages were admitted.
 pub spec fn Conversations.looks_same(self, twin: Conversations, member: Str) -> Bool {
   has_same_rows = every pair: Pair {
     if pair.has(member) { rows_look_same(@rows.row(pair), twin.rows.row(pair), member) }
@@ -81,11 +83,44 @@ pub spec fn Conversations.looks_same(self, twin: Conversations, member: Str) -> 
   has_same_rows and has_same_messages
 }
 
+// The same, of just one conversation's row.
+pub spec fn Conversations.row_looks_same(
+  self,
+  twin: Conversations,
+  pair: Pair,
+  member: Str,
+) -> Bool {
+  rows_look_same(@rows.row(pair), twin.rows.row(pair), member)
+}
+
+// No other row has changed than the pair's, and the only new message is `text`, if there is one.
+pub spec fn Conversations.differs_only_at(
+  self,
+  before: Conversations,
+  tx: Tx,
+  pair: Pair,
+  text: MessageText?,
+) -> Bool {
+  key = (pair, before.count_in(pair) + 1)
+  has_same_rows = every other: Pair { other == pair or @rows.row(other) == before.rows.row(other) }
+  has_same_rows and match text {
+    some(sent) => @messages.differs_only_at(before.messages, key)
+      and @messages.row(key) == Message { author: tx.user_id, text: sent, sent_at: tx.now }
+    none => identical(@messages, before.messages)
+  }
+}
+
 spec fn rows_look_same(row: Conversation?, twin_row: Conversation?, member: Str) -> Bool {
   one = row else return twin_row is none
   twin = twin_row else return false
-  twin == Conversation { ..one, stage: twin.stage, reporters: twin.reporters }
+  twin == Conversation {
+    ..one,
+    stage: twin.stage,
+    reporters: twin.reporters,
+    blockers: twin.blockers,
+  }
     and twin.reporters.has(member) == one.reporters.has(member)
+    and twin.blockers.has(member) == one.blockers.has(member)
     and (twin.stage == one.stage
       or (member == one.starter and one.is_unanswered() and twin.is_unanswered()))
 }
