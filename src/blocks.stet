@@ -28,6 +28,13 @@ pub fn Blocks.set(edit self, tx: Tx, other: Str, is_blocked: Bool) {
   claim if succeeds { @has(tx.user_id, other) == is_blocked }
   claim if succeeds { @has_set(old self, tx, other, is_blocked) }
 
+  // Only a block of oneself, or one past the 5,000th, is refused.
+  claim fails
+    == (other == tx.user_id
+      or (is_blocked
+        and not (old self).has(tx.user_id, other)
+        and (old @rows).count_in(:under(tx.user_id)) >= 5_000))
+
   member = tx.user_id
   if other == member {
     fail error.bad_request("you can't block yourself", code: "yourself")

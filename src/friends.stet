@@ -99,6 +99,13 @@ pub fn Friends.end(edit self, tx: Tx, other: Str) {
 
 // Ends any friendship with `other`, and withdraws any request to them. Their own request stays.
 pub fn Friends.withdraw(edit self, tx: Tx, other: Str) {
+  claim every key: (Text, Text) {
+    is_own = key == (tx.user_id, other)
+    is_theirs = key == (other, tx.user_id)
+    @requests.row(key) == if is_own { none } else { (old @requests).row(key) }
+      and @links.row(key) == if is_own or is_theirs { none } else { (old @links).row(key) }
+  }
+
   @requests.remove((tx.user_id, other))
   @links.remove((tx.user_id, other))
   @links.remove((other, tx.user_id))

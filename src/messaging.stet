@@ -3,9 +3,11 @@ import error
 import server/saved_state { Tx }
 import ./blocking
 import ./conversations { MessageText, Stage }
+import ./friends { Friends }
 import ./pair { Pair }
+import ./shortages { Shortages }
 import ./state { State }
-import ./trust { Search }
+import ./trust { Search, Trust }
 
 // What a search found, or none if the message doesn't need a path. It's private, so that the
 // handler that carries it from the search to the change can't let it show.
@@ -80,6 +82,11 @@ pub fn send(edit state: State, tx: Tx, recipient: Str, text: MessageText, plan: 
     succeeds and state.conversations.admits(Pair.of(tx.user_id, recipient))
   }
 
+  // Nothing but the search decides whether a first message that's saved is admitted.
+  claim if succeeds and not may_talk(old state, tx.user_id, recipient) {
+    state.conversations.admits(Pair.of(tx.user_id, recipient)) == (plan.search is some(:free(_)))
+  }
+
   // An answer accepts the first message.
   claim if can_accept(old state, tx.user_id, recipient) {
     succeeds and has_accepted(old state, state, Pair.of(tx.user_id, recipient))
@@ -95,7 +102,12 @@ pub fn send(edit state: State, tx: Tx, recipient: Str, text: MessageText, plan: 
   are_friends = state.friends.are_friends(sender, recipient)
 
   if not state.conversations.has(pair) {
-    stage = if are_friends { :open } else { admit(edit state, tx, recipient, plan) }
+    stage = if are_friends {
+      :open
+    } else {
+      admit(edit state.trust, edit state.shortages, state.friends, tx, recipient, plan)
+    }
+
     state.conversations.start(tx, recipient, stage)
     blocking.file_conversation(edit state, recipient, sender)
   } else if state.conversations.was_sent_to(sender, recipient) {
@@ -111,16 +123,24 @@ pub fn send(edit state: State, tx: Tx, recipient: Str, text: MessageText, plan: 
   state.conversations.add_message(tx, recipient, text)
 }
 
-// Decides where a stranger's first message goes, and reserves its units.
-fn admit(edit state: State, tx: Tx, recipient: Str, plan: Plan) -> Stage {
+// Decides where a stranger's first message goes, and reserves its units. It isn't given the blocks,
+// since a second account would see any difference that they made.
+fn admit(
+  edit trust: Trust,
+  edit shortages: Shortages,
+  friends: Friends,
+  tx: Tx,
+  recipient: Str,
+  plan: Plan,
+) -> Stage {
   search = plan.search else fail StalePlan {}
   match search {
     :no_path(bottlenecks) => {
-      for friendship in bottlenecks { state.shortages.record(tx.now, friendship) }
+      for friendship in bottlenecks { shortages.record(tx.now, friendship) }
       :requested
     }
     :free(path) => {
-      if not state.trust.reserve(tx, state.friends, recipient, path) { fail StalePlan {} }
+      if not trust.reserve(tx, friends, recipient, path) { fail StalePlan {} }
       :admitted
     }
   }

@@ -3,6 +3,8 @@
 //
 // They compare two States that differ only in those secrets. The member gets the same replies from
 // both, and after the next change, the two still differ only in secrets. views.stet covers folders.
+part block_privacy
+
 import error
 import server/http { Response }
 import server/saved_state { Tx }

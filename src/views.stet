@@ -180,3 +180,22 @@ pub fn order_tells_nothing(
     }
   )
 }
+
+// Two sets of conversations are the same, but for which of them are in `blocker`'s `blocked`.
+pub spec fn Conversations.differs_only_in_blocks(self, twin: Conversations, blocker: Str) -> Bool {
+  has_same_rows = every pair: Pair { @row_differs_only_in_blocks(twin, pair, blocker) }
+  has_same_rows and every key: (Pair, Int) { @messages.row(key) == twin.messages.row(key) }
+}
+
+pub spec fn Conversations.row_differs_only_in_blocks(
+  self,
+  twin: Conversations,
+  pair: Pair,
+  blocker: Str,
+) -> Bool {
+  row = @rows.row(pair) else return twin.rows.row(pair) is none
+  twin_row = twin.rows.row(pair) else return false
+  twin_row == Conversation { ..row, blockers: twin_row.blockers }
+    and (pair.low == blocker or twin_row.blockers.has(pair.low) == row.blockers.has(pair.low))
+    and (pair.high == blocker or twin_row.blockers.has(pair.high) == row.blockers.has(pair.high))
+}
