@@ -57,13 +57,6 @@ pub fn send_ignores_blocks(
 
   spec was_alike = differs_only_in_blocks(one, twin, blocker)
   spec pair = Pair.of(tx.user_id, other)
-  prove if was_alike {
-    one.conversations.row_differs_only_in_blocks(twin.conversations, pair, blocker)
-  }
-
-  prove if was_alike and other != blocker {
-    one.blocks.has(other, tx.user_id) == twin.blocks.has(other, tx.user_id)
-  }
 
   if not send_in_both(edit one, edit twin, blocker, tx, other, text, plan) {
     return proof_only(true)
@@ -71,10 +64,6 @@ pub fn send_ignores_blocks(
 
   prove if was_alike {
     one.conversations.row_differs_only_in_blocks(twin.conversations, pair, blocker)
-  }
-
-  prove if was_alike {
-    one.conversations.differs_only_in_blocks(twin.conversations, blocker)
   }
 
   proof_only(if was_alike { differs_only_in_blocks(one, twin, blocker) })
@@ -105,9 +94,6 @@ fn send_in_both(
   prove if was_alike and not is_first { identical(one.trust, twin.trust) }
   prove if was_alike and is_first { identical(one.shortages, twin.shortages) }
   prove if was_alike and is_first { identical(one.trust, twin.trust) }
-  prove if was_alike and is_first {
-    one.conversations.admits(pair) == twin.conversations.admits(pair)
-  }
 
   true
 }
@@ -136,9 +122,9 @@ pub fn write_ignores_blocks(
   twin_outcome = outcome_of(edit twin, tx, other, write, plan)
   if not outcome.is_saved() or not twin_outcome.is_saved() { return proof_only(true) }
 
-  prove if was_alike { identical(one.friends, twin.friends) } by { cases write }
-  prove if was_alike { identical(one.shortages, twin.shortages) } by { cases write }
-  prove if was_alike { identical(one.trust, twin.trust) } by { cases write }
+  prove if was_alike { identical(one.friends, twin.friends) }
+  prove if was_alike { identical(one.shortages, twin.shortages) }
+  prove if was_alike { identical(one.trust, twin.trust) }
   prove if was_alike and write is :accept {
     one.conversations.row_differs_only_in_blocks(twin.conversations, pair, blocker)
   }
@@ -147,20 +133,8 @@ pub fn write_ignores_blocks(
     one.conversations.row_differs_only_in_blocks(twin.conversations, pair, blocker)
   }
 
-  prove if was_alike and write is :set_reported(_) {
-    one.conversations.row_differs_only_in_blocks(twin.conversations, pair, blocker)
-  }
-
   prove if was_alike and write is :set_blocked(_) {
     one.conversations.row_differs_only_in_blocks(twin.conversations, pair, blocker)
-  }
-
-  prove if was_alike and write is :ask | :end {
-    one.conversations.row_differs_only_in_blocks(twin.conversations, pair, blocker)
-  }
-
-  prove if was_alike {
-    one.conversations.differs_only_in_blocks(twin.conversations, blocker)
   }
 
   prove every member: Text {
