@@ -15,16 +15,21 @@ pub fn join(api: web.Client, name: Str) -> Member {
   Member { name, token: joined.token, api }
 }
 
-pub fn Member.call(self, method: Str, path: Url, body: web.Body = :empty) -> json.Doc {
-  response = @api.request(path, web.Request {
+fn Member.request(self, method: Str, path: Url, body: web.Body) -> web.Response {
+  @api.request(path, web.Request {
     method,
     body,
     headers: [("authorization", "Bearer {@token}")],
     credential_headers: web.allow_credential_headers(),
   })
-
-  json.parse(response.body)
 }
+
+pub fn Member.call(self, method: Str, path: Url, body: web.Body = :empty) -> json.Doc {
+  json.parse(@request(method, path, body).body)
+}
+
+// For a route whose reply has no body.
+pub fn Member.act(self, method: Str, path: Url) { _ = @request(method, path, :empty) }
 
 pub fn Member.befriend(self, other: Member) {
   _ = @call("PUT", "/friends/{other.name}")

@@ -46,6 +46,17 @@ fn main() {
   expect_count(ann, "/conversations/mal/messages?limit=200", "messages", largest_page)
   expect_count(mal, "/friends?limit=200", "names", fakes.size + 1)
 
+  // Ann declines the whole crowd, and then blocks it.
+  for fake in fakes { ann.act("POST", "/conversations/{fake.name}/decline") }
+  expect_count(ann, "/conversations?folder=declined&limit=200", "conversations", fakes.size)
+  for fake in fakes { ann.act("PUT", "/blocks/{fake.name}") }
+  _ = exec.stop(server, :kill, 0s)
+  server = start()
+
+  expect_count(ann, "/blocks?limit=200", "names", fakes.size)
+  expect_count(ann, "/conversations?folder=blocked&limit=200", "conversations", fakes.size)
+  expect_count(ann, "/conversations?folder=declined", "conversations", 0)
+
   // On Windows, :term is a kill.
   stopped = exec.stop(server, :term, 10s)
   if stopped is not :exited(0) and Process.system() is not :windows {
