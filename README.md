@@ -55,6 +55,21 @@ page of long messages may end early. A write can be retried safely with an `idem
 A crowd of fake accounts can fill the top of the moderators' list with its own friendships, since no
 order can tell fakes from real members. So when someone complains, look them up with `member=name`.
 
+### Decline, report or block?
+- **Decline** an honest first message that you don't want. Its units come free at once, for your
+  friendships and everyone else's on its path. The sender sees that you declined, and can't write
+  again unless you accept, answer or become friends. It moves to `declined`.
+- **Report** spam, and don't decline it first, since that would give its sender room to send more. A
+  report keeps the units tied up for the rest of the 90 days, and moderators see it in their counts.
+  The sender isn't told. It moves to `spam`. You can report a declined message too, but that ties
+  up nothing.
+- **Block** someone whom you don't want to hear from at all, even a friend. It ends the friendship
+  and withdraws your request. Their requests are hidden, and your conversation is only in `blocked`,
+  where their messages still arrive. They aren't told, and nor are moderators, so report spam as
+  well. A block frees no units, so to free them, decline first. Until you unblock them, you get 409
+  `blocked_by_you` if you write, accept, decline or ask for their friendship. Unblocking doesn't
+  bring a friendship back. You can block 5,000 members.
+
 ### Watching the disk
 Each member can send 600 messages an hour, and has an allowance of 1,000,000 bytes of text in UTF-8,
 which comes back evenly over 24 hours. A message past either limit gets 429 `too_many`, with
@@ -62,8 +77,8 @@ which comes back evenly over 24 hours. A message past either limit gets 429 `too
 
 That slows a crowd, and can't stop one. An account can store 2 MB of text on its first day, and 1 MB
 a day from then on. One address can sign up 600 accounts an hour, and no message is ever deleted.
-The allowance doesn't count what's stored beside each text, nor accounts and friendships. So watch
-the free space under `DATA`, the server's memory and the rate of sign-ups, and block a crowd's
+The allowance doesn't count what's stored beside each text, nor accounts, friendships and blocks. So
+watch the free space under `DATA`, the server's memory and the rate of sign-ups, and block a crowd's
 addresses at the proxy. A full disk stops everyone's messages.
 
 ### Replacing a moderator
@@ -89,22 +104,29 @@ These are in src/state.stet and src/bounds.stet.
   units come free.
 - A message's units are reserved by its sender, along at most 32 friendships that lead to the
   recipient.
-- Accepting or answering it frees them. They're freed early only by a recipient whose conversation
-  is open, and who doesn't have it reported.
+- Accepting, answering or declining it frees them. They're freed early only by a recipient whose
+  conversation is open or declined, and who has neither it reported nor its sender blocked.
 - A conversation's starter is whoever began it, and never changes. It has only one message until the
   other member opens it, or the two become friends.
+- Only its recipient declines a message, and it then stays declined until it's opened.
 - An open conversation stays open, a request is never admitted later, and only a new message moves a
   conversation's count or time.
+- While a member blocks someone, they aren't friends, and that member has no request out to them,
+  and can't write to them, or open or decline their conversation. It's in that member's `blocked`
+  for just as long as the block lasts.
 - A friendship needs both members to ask. Nobody writes in another's name or conversation, or makes
-  or withdraws another's report.
+  or withdraws another's report or block.
 
 ### That valid requests work
-These are in src/messaging.stet. They begin once a request's sign-in, rate, name, text and allowance
-have passed, and its search has had a turn.
-- A message is refused only if it's to its own sender, they have the conversation reported, or it's
-  a stranger's second. A first message is admitted if the path that was found still has room.
-- A recipient can always accept or answer, unless they have the conversation reported. Each
-  friendship of its path then has a unit to spare, as it does when the job ends a hold that's due.
+These are in src/messaging.stet and src/blocks.stet. They begin once a request's sign-in, rate,
+name, text and allowance have passed, and its search has had a turn.
+- A message is refused only if it's to its own sender, they have the conversation reported or the
+  other member blocked, or it's a stranger's second. A first message is admitted if the path that
+  was found still has room.
+- A recipient can always accept or answer, or decline a message that isn't open, unless they have it
+  reported or its sender blocked. If it held units, each friendship of its path then has one to
+  spare, as it does when the job ends a hold that's due.
+- A block is refused only if it's of oneself, or would be the member's 5,001st.
 
 ### That long searches are held to a queue
 A search with no limit on its length only runs while it holds a slot (src/main.stet). That there's
@@ -123,34 +145,44 @@ size and refill are only tested.
 - A page of messages has only those between the member and whoever they named.
 - The two routes that list those pass the real caller, and no other route may call what they do. A
   new reader in src/conversations.stet would need a proof of its own.
+- `GET /blocks` asks for the real caller's blocks, and no other route may ask for that list.
 - The moderation routes are only for staff, and a moderator can't send a message.
 
-### That a sender learns nothing of a path or a report
+### That a sender learns nothing of a path, a report or a block
 src/privacy.stet and src/views.stet compare two states that differ only in what's kept from one
 member: all reservations and shortages, reports against them, whether their own first messages were
-admitted, and other people's conversations.
-- Sending, accepting, reporting, withdrawing, and asking for or ending a friendship each give that
-  member the same result or refusal in both, whatever the search found.
+admitted, and other people's conversations and blocks.
+- Sending, accepting, declining, reporting, withdrawing, blocking, unblocking, and asking for or
+  ending a friendship each give that member the same result or refusal in both, whatever the search
+  found.
 - Each of their folders has the same conversations, with the same summaries and sort keys.
 - The states still differ only in secrets after any of those writes is saved in both, by anyone, or
   after someone else's report or the end of a hold in just one.
 
-That stops in three places:
+src/block_privacy.stet goes further for a block, so that a second account doesn't help. Blocking
+leaves the same state as ending the friendship and withdrawing one's own request, apart from the
+block itself. Two such states have the same friendships, units, shortages and reports, and the same
+folders for everyone but the blocker. That lasts through the end of a hold, and through anyone's
+write that's saved in both after the same search. The search and the lists of friends and requests
+aren't part of that proof, so it's only tested that they hide a block too.
+
+Those proofs stop in three places:
 - **A recipient sees which folder a stranger's first message is in,** when it arrives and when its
   hold ends. So a sender who writes to second accounts of their own can count the free units on
   their own friendships. That tells them whether an earlier message had a path, and which friend it
   went through. Moderators see counts.
 - **It covers the functions that today's handlers call,** and not the handlers' own lines, which
   look up names, charge the allowance, plan a send again, and make every response but a saved
-  send's. package.stet keeps paths and reports from them, except for moderation's. A new write to
-  the State needs a case in src/privacy.stet.
+  send's. package.stet keeps paths and reports from them, except for moderation's, and none may
+  look up a block directly. A new write to the State needs a case in src/privacy.stet.
 - **It doesn't cover how the store cuts a list into pages,** breaks ties or makes cursors, or how
   long a reply takes.
 
 ## What's only tested
 - That the bytes sent to a sender are the same with a secret and without it, including pages and
   cursors. The scenes compare a report with silence, and a path with another, a full one and none,
-  and one goes on past day 90.
+  and one goes on past day 90. Others compare a block with an ended friendship or request, for its
+  target, their second account and a moderator.
 - That a stranger's first message is saved after the same wait, whatever its search finds. Its time
   still shows a search that takes or queues for longer than the wait, and one that's made again
   because its path was taken meanwhile, which a sender can bring about by sending four at once.
@@ -163,13 +195,15 @@ That stops in three places:
   PROGRAM=tmp/main DATA=$(mktemp -d) PORT=8081 URL=http://127.0.0.1:8081 stet run slow/crowd.stet
   ```
 - That a hold lasts 90 days, and that the job which ends it runs on time.
+- Which 409 a refusal gets, and that `incoming` leaves out just the blocked members' requests.
 - That a list's pages leave nothing out, the limits on members, and what moderators see.
 - That no earlier token or password works after a change of password or a moderator's removal,
   including after a crash. package.stet forbids the calls that would let a removed moderator back.
+- That `POST /logout-all` ends every earlier token, and that wrong guesses don't hold it up.
 - That crashes, retries and simultaneous requests lose nothing that was acknowledged.
 
 ## What's checked as it runs
 Each named rule in src/state.stet is also checked on every change, and one that breaks it saves
 nothing. One is only checked, and not proved: a message adds at most 32 to the moderators' counts.
-Those checks only look at the rows that change. The facts in `State.is_valid` are proved to hold
-from an empty store on, and aren't checked of data that's already saved.
+Those checks only look at the rows that change. The facts that `new_state_is_valid` names are proved
+to hold from an empty store on, and aren't checked of data that's already saved.
