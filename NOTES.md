@@ -1,9 +1,11 @@
 # Notes
 
 ## Open questions about the spec
-- **May I still turn down a friend request from someone whom I block?** The ticket doesn't name
-  `DELETE /friends/:name`, so it works as before: it removes their hidden request, and they see that
-  go. That doesn't show the block, since anyone can turn a request down, but it isn't silence.
+- **Should a sender be told that I cleared their message?** The ticket moves it to my `declined`, and
+  doesn't say. They aren't told: `is_declined` stays false for both of us, and their second message
+  still gets 409 `not_accepted`. A clear only takes what's in `requests`, so a sender who saw it would
+  learn their folder. One whose message was passed over, while their second account's was cleared,
+  could learn of a report or a block. Rules 5 and 12 forbid both.
 
 ### Settled by the owner
 1. **A message that nobody answers keeps its units for 90 days from sending,** exactly as long as a
@@ -25,6 +27,8 @@
    then delay everyone's first messages.
 8. **A member can end all of their sessions without a password,** by `POST /logout-all`. Otherwise a
    thief with a token could keep guessing the old password, and so hold up its owner's change.
+9. **I may still turn down a friend request from someone whom I block.** They see it go, but that
+   doesn't show the block, since anyone can turn a request down.
 
 ## Rules that must always hold
 1. None of my friendships ever carries more reservations than its capacity.
@@ -39,8 +43,9 @@
    the count or the time that they see.
 6. Nobody becomes my friend unless we both ask.
 7. Only the two of us can read our conversation, and nobody can write in my name.
-8. An open conversation stays open, and a declined one stays declined until it's opened. A request
-   or a declined message only reaches my inbox once it's open.
+8. An open conversation stays open, and a declined one stays declined until it's opened. A cleared
+   one stays cleared until it's declined or opened. A request, or a cleared or declined message, only
+   reaches my inbox once it's open.
 9. One message reserves, or is counted as held back by, at most 32 friendships.
 10. Once I change my password, or a moderator is removed, no earlier token or password works, even
     after a crash. A removed moderator never comes back, even as an ordinary member.
@@ -53,6 +58,9 @@
     `incoming`. Only I make or lift my blocks.
 14. Once I log out everywhere, no earlier token works, even after a crash. Wrong guesses at my
     password never hold that up.
+15. Clearing moves only what was in my own requests, and no message is lost. Nobody else can tell
+    that I cleared.
+16. Once I have the reply to a clear, all that it counted has left my requests, even after a crash.
 
 ## Other rules
 - Friends write to each other without using trust, and an open conversation stays open if the
@@ -72,6 +80,9 @@
   get 409 `reported_by_you` if they accept, decline or write before withdrawing it.
 - A conversation is in the first of these that applies: `blocked`, `spam`, `declined`, and then
   wherever it would otherwise be.
+- I can still decline a message that I've cleared, and its sender then sees that as usual.
+- A clear passes over what's in my `spam` or `blocked`, so that can still return to my requests.
+- A retry of a clear under its idempotency key gets its first reply, and moves nothing more.
 - Declining an open conversation, or one's own first message, gets 409 `nothing_to_decline`.
 - `blocked_by_you` comes ahead of every other 409, but not of a 404. So accepting or declining
   someone whom I block gets 404 if we have no conversation.
