@@ -13,8 +13,9 @@ pub type MessageText = Text
 pub data Message { author: Text, text: MessageText, sent_at: Moment }
 
 // Until a conversation is open, it has only its starter's first message. That's `admitted`
-// while it holds units of trust, and otherwise `requested`, until its recipient declines it.
-pub type Stage = requested | admitted | open | declined
+// while it holds units of trust, and otherwise `requested`, until its recipient declines or clears
+// it. Its starter sees a decline, but mustn't see a clear, which would show that it was a request.
+pub type Stage = requested | admitted | open | declined | cleared
 
 data Conversation {
   starter: Text,
@@ -51,6 +52,7 @@ table folder_of(has_reported: Bool, stage: Stage, is_starter: Bool) -> Folder {
   false | :admitted  | false => :inbox
   false | :requested | false => :requests
   false | :declined  | false => :declined
+  false | :cleared   | false => :declined
 }
 
 // By member, folder and the time of the last message.
@@ -183,6 +185,16 @@ pub fn Conversations.decline(edit self, pair: Pair) {
   _ = @rows.update(pair, conversation => { conversation.stage = :declined })
 }
 
+// Moves everything in the member's `requests` to their `declined`, and returns how many that was.
+pub fn Conversations.clear_requests(edit self, tx: Tx) -> Size {
+  pairs = @walk(tx.user_id, :requests).keys()
+  for pair in pairs {
+    _ = @rows.update(pair, conversation => { conversation.stage = :cleared })
+  }
+
+  pairs.size
+}
+
 // Moves an unanswered first message from its recipient's inbox to their requests.
 pub fn Conversations.demote(edit self, pair: Pair) {
   _ = @rows.update(pair, conversation => {
@@ -292,13 +304,14 @@ pub fn Conversations.follows_messages(self, before: Conversations, now: Moment) 
   })
 }
 
-// An open conversation stays open, a declined one can only be opened, and a message is admitted
-// when it's sent or never.
+// An open conversation stays open, a declined one can only be opened, a cleared one can only be
+// opened or declined, and a message is admitted when it's sent or never.
 pub fn Conversations.has_stages_in_order(self, before: Conversations) -> Bool {
   @rows.all_changes(before.rows, (_, old_row, new_row) => {
     match (old_row?.stage, new_row?.stage) {
-      (some(:open), some(:admitted | :requested | :declined)) => false
-      (some(:declined), some(:admitted | :requested)) => false
+      (some(:open), some(:admitted | :requested | :declined | :cleared)) => false
+      (some(:declined), some(:admitted | :requested | :cleared)) => false
+      (some(:cleared), some(:admitted | :requested)) => false
       (some(:requested), some(:admitted)) => false
       else => true
     }

@@ -62,14 +62,14 @@ test "the rule lets only a new message move a conversation's count or time" {
   expect after.follows_messages(before, later) == (is_unmoved or is_written_in)
 }
 
-test "the rule refuses to close a conversation, to undo a decline, or to admit a request" {
+test "the rule refuses to close a conversation, to undo a decline or a clear, or to admit a request" {
   (from, to) = (each(Stage.all), each(Stage.all))
   var before = Conversations()
   before.start(by("ann"), "bo", from)
   var after = copy before
   _ = after.rows.update(ann_and_bo, conversation => { conversation.stage = to })
-  is_allowed =
-    from == to or to is :open or from is :admitted or (from, to) == (:requested, :declined)
+  is_put_away = (from, to) is (:requested, :declined | :cleared) | (:cleared, :declined)
+  is_allowed = from == to or to is :open or from is :admitted or is_put_away
   expect after.has_stages_in_order(before) == is_allowed
 }
 

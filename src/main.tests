@@ -4,8 +4,8 @@ import server/access_test { Customer }
 import server/request_search
 import server/scenarios { Reply, TestClient, power_loss, start }
 import ./scenes {
-  accept_from, befriend, block, change_password, decline, folder, friends_of, gets_through, log_in,
-  report, sign_up, used_up_town, with_server, write_to,
+  accept_from, befriend, block, change_password, clear, decline, folder, friends_of, gets_through,
+  log_in, report, sign_up, used_up_town, with_server, write_to,
 }
 
 test "reservations, reports and shortages outlast a power failure" with scenarios {
@@ -74,6 +74,9 @@ fn set_up_customer(name: Str) -> Customer {
   _ = report(owner, "{name}2")
   _ = owner.delete("/conversations/{name}2/report")
   _ = decline(owner, "{name}2")
+  _ = write_to(sign_up("{name}4"), name, "{name} secret")
+  _ = clear(owner)
+  _ = write_to(sign_up("{name}5"), name, "{name} secret")
   _ = strangers[3].put("/friends/{name}", "")
   _ = sign_up("{name}pest").post("/logout-all", "")
   _ = block(owner, "{name}pest")

@@ -21,6 +21,7 @@ pub fn add_routes(edit router: http.Router<Text>) {
   router.write("POST /conversations/:name/decline", decline)
   router.write("PUT /conversations/:name/report", report)
   router.write("DELETE /conversations/:name/report", withdraw_report)
+  router.write("POST /requests/clear", clear_requests)
 
   // With a time limit of its own, a send that's waiting doesn't take up a quick request's slot.
   router.with(http.Options { time_limit: 30s }, group => {
@@ -201,6 +202,14 @@ fn decline(caller: SignedIn<Text>, request: Request, name: Str) -> Response {
   database.write(request, caller, (state, tx) => {
     messaging.decline(edit state, tx, id_of(tx.members, name))
     http.empty(204)
+  })
+}
+
+data Cleared is Json { cleared: Int }
+
+fn clear_requests(caller: SignedIn<Text>, request: Request) -> Response {
+  database.write(request, caller, (state, tx) => {
+    http.json_of(200, Cleared { cleared: state.conversations.clear_requests(tx) })
   })
 }
 

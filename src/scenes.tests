@@ -39,6 +39,8 @@ pub fn decline(recipient: TestClient, name: Str) -> Reply {
   recipient.post("/conversations/{name}/decline", "")
 }
 
+pub fn clear(recipient: TestClient) -> Reply { recipient.post("/requests/clear", "") }
+
 pub fn report(reporter: TestClient, name: Str) -> Reply {
   reporter.put("/conversations/{name}/report", "")
 }
