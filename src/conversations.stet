@@ -350,6 +350,14 @@ pub fn Conversations.has_true_declines(self, before: Conversations, member: Str)
   })
 }
 
+// A member only clears what was in their own requests.
+pub fn Conversations.has_true_clears(self, before: Conversations, member: Str) -> Bool {
+  @rows.all_changes(before.rows, (pair, old_row, new_row) => {
+    is_cleared = new_row?.stage == :cleared and old_row?.stage != :cleared
+    not is_cleared or (pair.has(member) and old_row?.folder_for(member) == :requests)
+  })
+}
+
 // A report is made or withdrawn only by the member whose report it is.
 pub fn Conversations.has_true_reports(self, before: Conversations, member: Str) -> Bool {
   @rows.all_changes(before.rows, (pair, old_row, new_row) => {

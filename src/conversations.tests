@@ -97,6 +97,19 @@ test "the rule lets only its recipient decline a message" {
   expect not after.has_true_declines(Conversations(), member)
 }
 
+test "the rule lets a member clear only what's in their own requests" {
+  place = each("requests", "inbox", "spam", "blocked")
+  var before = Conversations()
+  before.start(by("ann"), "bo", if place == "inbox" { :admitted } else { :requested })
+  before.set_reported(by("bo"), "ann", place == "spam")
+  before.set_blocked("bo", "ann", place == "blocked")
+  var after = copy before
+  _ = after.rows.update(ann_and_bo, conversation => { conversation.stage = :cleared })
+  member = each("ann", "bo", "cy", "")
+  expect after.has_true_clears(before, member) == ((member, place) == ("bo", "requests"))
+  expect not after.has_true_clears(Conversations(), member)
+}
+
 test "the rule lets nobody else make or withdraw a member's report" {
   is_reported = each(true, false)
   var before = unanswered()
@@ -120,7 +133,7 @@ type Other = Int where 0 <= it < 8
 type Second = Int where 0 <= it < 3
 type SmallLimit = Int where 1 <= it <= 3
 
-// One of member 4's conversations. The last three fields are the secrets.
+// One of member 4's conversations. The last four fields are the secrets.
 data Sample {
   other: Other,
   is_starter: Bool,
@@ -129,6 +142,7 @@ data Sample {
   has_reported: Bool,
   has_blocked: Bool,
   is_admitted: Bool,
+  is_cleared: Bool,
   is_reported: Bool,
   is_blocked: Bool,
 }
@@ -144,8 +158,9 @@ fn conversations_of(samples: [Sample], has_secrets: Bool) -> Conversations {
       last_at: now + 1s * sample.second,
     }
 
-    if sample.is_starter and sample.stage is :admitted | :requested {
+    if sample.is_starter and sample.stage is :admitted | :requested | :cleared {
       conversation.stage = if has_secrets and sample.is_admitted { :admitted } else { :requested }
+      if has_secrets and sample.is_cleared { conversation.stage = :cleared }
     }
 
     if has_secrets and sample.is_reported { conversation.reporters.push(other) }

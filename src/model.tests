@@ -22,6 +22,7 @@ type Step =
   | write_to_all(Member)
   | accept(Member, Member)
   | decline(Member, Member)
+  | clear(Member)
   | report(Member, Member)
   | withdraw(Member, Member)
   | block(Member, Member)
@@ -41,6 +42,7 @@ type Model {
   started: Set<(Int, Int)> = Set(),
   open: Set<(Int, Int)> = Set(),
   declined: Set<(Int, Int)> = Set(),
+  cleared: Set<(Int, Int)> = Set(),
   reported: Set<(Int, Int)> = Set(),
   holds: List<Hold> = [],
 }
@@ -77,6 +79,7 @@ fn Model.open_both_ways(edit self, one: Int, other: Int) {
   for link in [(one, other), (other, one)] {
     @open.add(link)
     @declined.swap_remove(link)
+    @cleared.swap_remove(link)
   }
 }
 
@@ -114,11 +117,20 @@ fn Model.folder_of(self, member: Int, other: Int) -> Folder? {
   if not @started.has((member, other)) and not @started.has((other, member)) { return none }
   if @blocked.has((member, other)) { return :blocked }
   if @reported.has((member, other)) { return :spam }
-  if @declined.has((member, other)) { return :declined }
+  if @declined.has((member, other)) or @cleared.has((member, other)) { return :declined }
   if @open.has((member, other)) { return :inbox }
   if @started.has((member, other)) { return :sent }
   if @holds.any(hold => (hold.from, hold.to) == (other, member)) { return :inbox }
   :requests
+}
+
+// Returns how many it moved.
+fn Model.clear(edit self, member: Int) -> Int {
+  senders = List
+    .filled_by(member_count, other => other)
+    .filter(other => @folder_of(member, other) == :requests)
+  for sender in senders { @cleared.add((member, sender)) }
+  senders.size
 }
 
 fn Model.lists(self, member: Int, relation: Relation, other: Int) -> Bool {
@@ -242,6 +254,12 @@ fn World.take_step(edit self, step: Step) {
       is_saved = @change(member, (state, tx) => messaging.decline(edit state, tx, "{sender}"))
       expect is_saved == @model.may_decline(member, sender)
       if is_saved { @model.decline(member, sender) }
+    }
+    :clear(member) => {
+      expected = @model.clear(member)
+      expect @change(member, (state, tx) => {
+        expect state.conversations.clear_requests(tx) == expected
+      })
     }
     :report(member, other) => @set_reported(member, other, true)
     :withdraw(member, other) => @set_reported(member, other, false)

@@ -4,8 +4,8 @@ import time
 import server/scenarios { Reply, TestClient, day, move_clock, wait }
 import server/two_worlds
 import ./scenes {
-  accept_from, befriend, block, change_password, decline, folder, friends_of, line_of, log_in,
-  report, sign_up, unblock, used_up_town, with_server, write_to,
+  accept_from, befriend, block, change_password, clear, decline, folder, friends_of, line_of,
+  log_in, report, sign_up, unblock, used_up_town, with_server, write_to,
 }
 
 // Mal tests the friendship for room by writing to another account of their own.
@@ -18,6 +18,7 @@ fn try_every_write(mal: TestClient, name: Str) {
   _ = write_to(mal, name)
   _ = accept_from(mal, name)
   _ = decline(mal, name)
+  _ = clear(mal)
   _ = report(mal, name)
   _ = mal.delete("/conversations/{name}/report")
   _ = mal.put("/friends/{name}", "")
@@ -52,6 +53,37 @@ test "a sender can't tell which folder their message was declined from, or a lat
     _ = worlds.secretly(owner: ann, outsiders: [mal], () => report(ann, "mal"))
     read_everything(mal)
     try_every_write(mal, "ann")
+  })
+}
+
+// If a clear showed, Mal would learn from the one that it passed over.
+test "a sender can't tell from a clear which folder their message is in, even with a second account"
+    with scenarios {
+  set_time_limit(5m)
+  place = each("declined", "inbox", "spam", "blocked")
+  two_worlds.run(with_server, worlds => {
+    (hub, ann, second) = (sign_up("hub"), sign_up("ann"), sign_up("second"))
+    mal = friends_of(hub, ["mal"])[0]
+    outsiders = [mal, second]
+    _ = hub.put("/friends/ann", "")
+    if place == "inbox" {
+      _ = worlds.secretly(owner: ann, outsiders: outsiders, () => ann.put("/friends/hub", ""))
+    }
+
+    for sender in outsiders { expect write_to(sender, "ann").status() == 201 }
+    if place != "inbox" {
+      _ = worlds.secretly(owner: ann, outsiders: outsiders, () => match place {
+        "spam" => report(ann, "mal")
+        "blocked" => block(ann, "mal")
+        else => clear(ann)
+      })
+    }
+
+    if place != "declined" { expect clear(ann).status() == 200 }
+    for sender in outsiders {
+      read_everything(sender)
+      try_every_write(sender, "ann")
+    }
   })
 }
 

@@ -59,6 +59,10 @@ pub State is saved_state.Stored {
     kept_true_declines = tx.keeps_rule("only its recipient declines a message", true_declines)
     proved require kept_true_declines
 
+    true_clears = conversations.has_true_clears(before.conversations, tx.user_id)
+    kept_true_clears = tx.keeps_rule("a member only clears their own requests", true_clears)
+    proved require kept_true_clears
+
     true_reports = conversations.has_true_reports(before.conversations, tx.user_id)
     kept_true_reports = tx.keeps_rule("nobody makes or withdraws another's report", true_reports)
     proved require kept_true_reports
