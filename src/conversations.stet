@@ -134,6 +134,8 @@ pub fn Conversations.in_folder(
     .page(cursor, limit, (pair, conversation) => conversation.summary(pair.other(member)))
 }
 
+pub fn Conversations.count_requests(self, member: Str) -> Size { @walk(member, :requests).count() }
+
 fn Conversations.walk(
   self,
   member: Str,
@@ -185,9 +187,9 @@ pub fn Conversations.decline(edit self, pair: Pair) {
   _ = @rows.update(pair, conversation => { conversation.stage = :declined })
 }
 
-// Moves everything in the member's `requests` to their `declined`, and returns how many that was.
-pub fn Conversations.clear_requests(edit self, tx: Tx) -> Size {
-  pairs = @walk(tx.user_id, :requests).keys()
+// Moves up to `limit` of the member's `requests` to their `declined`, and returns how many.
+pub fn Conversations.clear_requests(edit self, tx: Tx, limit: Size) -> Size {
+  pairs = @walk(tx.user_id, :requests).limit(limit).keys()
   for pair in pairs {
     _ = @rows.update(pair, conversation => { conversation.stage = :cleared })
   }

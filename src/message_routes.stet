@@ -207,11 +207,38 @@ fn decline(caller: SignedIn<Text>, request: Request, name: Str) -> Response {
 
 data Cleared is Json { cleared: Int }
 
+// Other writers wait for each change, and one of this size takes about 50 ms.
+const clearing_batch = 5_000
+
 fn clear_requests(caller: SignedIn<Text>, request: Request) -> Response {
-  database.write(request, caller, (state, tx) => {
-    http.json_of(200, Cleared { cleared: state.conversations.clear_requests(tx) })
-  })
+  clear_in_batches(caller, request, clearing_batch)
 }
+
+// The last batch is the request's one write. That's tried before each of the others, so that a
+// repeat of a clear that was saved gets its first reply, and moves nothing.
+pub fn clear_in_batches(caller: SignedIn<Text>, request: Request, batch: Size) -> Response {
+  var earlier = 0
+  loop {
+    return database.write(request, caller, (state, tx) => {
+      if state.conversations.count_requests(tx.user_id) > batch {
+        tx.rollback()  // This lets the request write again.
+        fail error.conflict(code: over_batch)
+      }
+
+      last = state.conversations.clear_requests(tx, batch)
+      http.json_of(200, Cleared { cleared: earlier + last })
+    }) catch e {
+      if e.client_code() != over_batch { fail e }
+      earlier += database.change(
+        caller,
+        (state, tx) => state.conversations.clear_requests(tx, batch),
+      )
+      continue
+    }
+  }
+}
+
+const over_batch = "over_batch"
 
 fn report(caller: SignedIn<Text>, request: Request, name: Str) -> Response {
   set_reported(caller, request, name, true)

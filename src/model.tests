@@ -258,7 +258,10 @@ fn World.take_step(edit self, step: Step) {
     :clear(member) => {
       expected = @model.clear(member)
       expect @change(member, (state, tx) => {
-        expect state.conversations.clear_requests(tx) == expected
+        expect state.conversations.count_requests("{member}") == expected
+        first = state.conversations.clear_requests(tx, 2)
+        expect first == min(expected, 2)
+        expect first + state.conversations.clear_requests(tx, member_count) == expected
       })
     }
     :report(member, other) => @set_reported(member, other, true)

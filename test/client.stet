@@ -44,6 +44,18 @@ pub fn Member.write_to(self, name: Str, text: Str) {
   )
 }
 
+// Counts the items on every page of a list. A page of long messages ends before its limit.
+pub fn expect_count(member: Member, path: Url, field: Str, expected: Int) {
+  var found = 0, cursor: Text? = ""
+  while cursor is some(from) {
+    page = member.call("GET", "{path}&from={from}")
+    found += page.at(field).items().list().size
+    cursor = page.at("next").opt_text()
+  }
+
+  if found != expected { panic("{path} has {found} {field}, and not {expected}") }
+}
+
 // Signs up members who are all friends of each other.
 pub fn make_group(api: web.Client, name: Str, size: Size) -> List<Member> {
   members = tasks.map_index(size, max_tasks: 4, at => join(api, "{name}{at}"))

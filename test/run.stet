@@ -6,21 +6,9 @@ import settings
 import tasks
 import unix
 import web
-import ./client { Member, join, start }
+import ./client { expect_count, join, start }
 
 const largest_page = 200
-
-// Counts the items on every page of a list. A page of long messages ends before its limit.
-fn expect_count(member: Member, path: Url, field: Str, expected: Int) {
-  var found = 0, cursor: Text? = ""
-  while cursor is some(from) {
-    page = member.call("GET", "{path}&from={from}")
-    found += page.at(field).items().list().size
-    cursor = page.at("next").opt_text()
-  }
-
-  if found != expected { panic("{path} has {found} {field}, and not {expected}") }
-}
 
 fn main() {
   url = settings.url("URL") else panic("URL isn't set")
