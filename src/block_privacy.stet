@@ -33,7 +33,10 @@ pub fn block_is_like_withdrawing(
   twin = copy one
   blocking.set_blocked(edit one, tx, other, is_blocked) catch _ { return proof_only(true) }
   if is_blocked { twin.friends.withdraw(tx, other) }
-  proof_only(differs_only_in_blocks(one, twin, tx.user_id))
+  proof_only(
+    differs_only_in_blocks(one, twin, tx.user_id)
+      and one.conversations.has_same_stages(twin.conversations)
+  )
 }
 
 // Everyone else sees the same in both, and so gets the same replies, as privacy.stet proves.

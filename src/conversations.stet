@@ -189,12 +189,38 @@ pub fn Conversations.decline(edit self, pair: Pair) {
 
 // Moves up to `limit` of the member's `requests` to their `declined`, and returns how many.
 pub fn Conversations.clear_requests(edit self, tx: Tx, limit: Size) -> Size {
+  // Nothing else changes, and it only stops short of the limit once there are none left.
+  claim @has_only_cleared(old self, tx.user_id)
+  claim result <= limit
+  claim if result < limit {
+    every pair: Pair { not @is_request_to(pair, tx.user_id) }
+  }
+
   pairs = @walk(tx.user_id, :requests).limit(limit).keys()
-  for pair in pairs {
-    _ = @rows.update(pair, conversation => { conversation.stage = :cleared })
+  prove if pairs.size < limit {
+    every pair: Pair {
+      if @is_request_to(pair, tx.user_id) { pairs.has(pair) }
+    }
+  }
+
+  for done, pair in pairs {
+    invariant @has_only_cleared(old self, tx.user_id)
+    invariant every at in 0..done { not @is_request_to(pairs[at], tx.user_id) }
+
+    @clear(tx, pair)
   }
 
   pairs.size
+}
+
+// Moves one conversation to the member's `declined`, if it's in their `requests`.
+pub fn Conversations.clear(edit self, tx: Tx, pair: Pair) {
+  _ = @rows.update(pair, conversation => {
+    is_between_them = pair.has(tx.user_id) and pair.has(conversation.starter)
+    if is_between_them and conversation.folder_for(tx.user_id) is :requests {
+      conversation.stage = :cleared
+    }
+  })
 }
 
 // Moves an unanswered first message from its recipient's inbox to their requests.
@@ -390,8 +416,24 @@ pub spec fn Conversations.count_in(self, pair: Pair) -> Int {
   @rows.row(pair)?.message_count else 0
 }
 
+// Whether `member` has a first message from the pair's other member in their `requests`.
+spec fn Conversations.is_request_to(self, pair: Pair, member: Str) -> Bool {
+  row = @rows.row(pair) else return false
+  pair.has(member) and pair.has(row.starter) and row.folder_for(member) == :requests
+}
+
+// This is `before` with some of `member`'s requests in their `declined`, and nothing else changed.
+pub spec fn Conversations.has_only_cleared(self, before: Conversations, member: Str) -> Bool {
+  identical(@messages, before.messages) and every pair: Pair {
+    @rows.row(pair) == before.rows.row(pair)
+      or (before.is_request_to(pair, member)
+        and before.rows.row(pair) is some(earlier)
+        and @rows.row(pair) == Conversation { ..earlier, stage: :cleared })
+  }
+}
+
 // This is `before` with one more message between the pair. Apart from that, only the stage of their
-// conversation may differ. A new one starts out with `first_blockers`.
+// conversation may differ, and it isn't left cleared. A new one starts out with `first_blockers`.
 pub spec fn Conversations.has_one_more(
   self,
   before: Conversations,
@@ -404,6 +446,7 @@ pub spec fn Conversations.has_one_more(
   old_row = before.rows.row(pair)
   key = (pair, row.message_count)
   row.starter == (old_row?.starter else tx.user_id)
+    and row.stage is not :cleared
     and row.reporters == (old_row?.reporters else [])
     and if old_row is some(earlier) {
       row.blockers == earlier.blockers

@@ -217,6 +217,8 @@ fn clear_requests(caller: SignedIn<Text>, request: Request) -> Response {
 // The last batch is the request's one write. That's tried before each of the others, so that a
 // repeat of a clear that was saved gets its first reply, and moves nothing.
 pub fn clear_in_batches(caller: SignedIn<Text>, request: Request, batch: Size) -> Response {
+  require batch > 0
+
   var earlier = 0
   loop {
     return database.write(request, caller, (state, tx) => {
@@ -225,7 +227,7 @@ pub fn clear_in_batches(caller: SignedIn<Text>, request: Request, batch: Size) -
         fail error.conflict(code: over_batch)
       }
 
-      last = state.conversations.clear_requests(tx, batch)
+      last = state.conversations.clear_requests(tx, system.no_limit)
       http.json_of(200, Cleared { cleared: earlier + last })
     }) catch e {
       if e.client_code() != over_batch { fail e }

@@ -1,5 +1,5 @@
-// Proofs that a member learns nothing of paths, of reports or blocks against them, or of other
-// people's conversations. Nothing calls this code.
+// Proofs that a member learns nothing of paths, of reports or blocks against them, of clears,
+// or of other people's conversations. Nothing calls this code.
 //
 // They compare two States that differ only in those secrets. The member gets the same replies from
 // both, and after the next change, the two still differ only in secrets. views.stet covers folders.
@@ -24,11 +24,13 @@ spec fn looks_same(one: State, twin: State, member: Str) -> Bool {
     and one.blocks.looks_same(twin.blocks, member)
 }
 
-// Every route that changes the State. Add a case for each new one.
+// Every route that changes the State. Add a case for each new one. Clearing requests is a `clear`
+// of each in turn.
 pub type Write =
   | send(MessageText)
   | accept
   | decline
+  | clear
   | set_reported(Bool)
   | ask
   | end
@@ -63,6 +65,7 @@ fn outcome_of(edit state: State, tx: Tx, other: Str, write: Write, plan: Plan) -
       :send(text) => return :sent(message_routes.reply_to_send(edit state, tx, other, text, plan))
       :accept => messaging.accept(edit state, tx, other)
       :decline => messaging.decline(edit state, tx, other)
+      :clear => state.conversations.clear(tx, Pair.of(tx.user_id, other))
       :set_reported(is_reported) => state.conversations.set_reported(tx, other, is_reported)
       :ask => return :asked(blocking.ask(edit state, tx, other))
       :end => state.friends.end(tx, other)
@@ -192,8 +195,8 @@ pub fn others_write_tells_nothing(
   proof_only(if looked_same { looks_same(one, twin, member) })
 }
 
-// Making or withdrawing a report is a secret from everyone else, and so is lifting a block. So is a
-// message, an acceptance or a decline between two other people.
+// Making or withdrawing a report is a secret from everyone else, and so is a clear, or lifting a
+// block. So is a message, an acceptance or a decline between two other people.
 pub fn write_is_secret(
   edit state: State,
   member: Str,
@@ -205,7 +208,7 @@ pub fn write_is_secret(
   claim result
 
   is_secret = match write {
-    :set_reported(_) => member != tx.user_id
+    :set_reported(_) | :clear => member != tx.user_id
     :send(_) | :accept | :decline => member != tx.user_id and member != other
     :ask | :end => false
     :set_blocked(is_blocked) => member != tx.user_id and not is_blocked
@@ -225,6 +228,16 @@ pub fn write_is_secret(
   }
 
   proof_only(if is_secret and is_saved { looks_same(before, state, member) })
+}
+
+// A whole batch of a clear is a secret from everyone else, however many of them had written.
+pub fn clear_is_secret(edit state: State, member: Str, tx: Tx, limit: Size) -> ProofOnly<Bool>
+    fails nothing {
+  claim result
+
+  spec before = state
+  _ = state.conversations.clear_requests(tx, limit)
+  proof_only(member == tx.user_id or looks_same(before, state, member))
 }
 
 // The end of the 90 days is a secret from everyone but the message's recipient. So it doesn't

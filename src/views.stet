@@ -52,7 +52,7 @@ pub fn folder_has_just_own(
 }
 
 // A member's folder and summary are the same whatever the other has reported or blocked. For a
-// first message's sender, they're also the same whether or not it was admitted.
+// first message's sender, they're also the same whether or not it was admitted or cleared.
 pub proof fn view_hides_reports_and_admission(
   one: Conversation,
   twin: Conversation,
@@ -70,7 +70,7 @@ pub proof fn view_hides_reports_and_admission(
 }
 
 // Two sets of conversations differ only in what's kept from `member`: other people's conversations,
-// reports and blocks against them, and whether their own first messages were admitted.
+// reports and blocks against them, and whether their own first messages were admitted or cleared.
 pub spec fn Conversations.looks_same(self, twin: Conversations, member: Str) -> Bool {
   has_same_rows = every pair: Pair {
     if pair.has(member) { rows_look_same(@rows.row(pair), twin.rows.row(pair), member) }
@@ -125,7 +125,7 @@ spec fn rows_look_same(row: Conversation?, twin_row: Conversation?, member: Str)
       or (member == one.starter and one.is_unanswered() and twin.is_unanswered()))
 }
 
-spec fn Conversation.is_unanswered(self) -> Bool { @stage is :admitted | :requested }
+spec fn Conversation.is_unanswered(self) -> Bool { @stage is :admitted | :requested | :cleared }
 
 // Where only secrets differ, a folder has the same conversations, with the same summaries.
 pub fn folder_tells_nothing(
@@ -181,7 +181,8 @@ pub fn order_tells_nothing(
   )
 }
 
-// Two sets of conversations are the same, but for which of them are in `blocker`'s `blocked`.
+// Two sets of conversations are the same, but for which of them are in `blocker`'s `blocked`, and
+// so which of the requests to `blocker` a clear has passed over.
 pub spec fn Conversations.differs_only_in_blocks(self, twin: Conversations, blocker: Str) -> Bool {
   has_same_rows = every pair: Pair { @row_differs_only_in_blocks(twin, pair, blocker) }
   has_same_rows and every key: (Pair, Int) { @messages.row(key) == twin.messages.row(key) }
@@ -195,7 +196,16 @@ pub spec fn Conversations.row_differs_only_in_blocks(
 ) -> Bool {
   row = @rows.row(pair) else return twin.rows.row(pair) is none
   twin_row = twin.rows.row(pair) else return false
-  twin_row == Conversation { ..row, blockers: twin_row.blockers }
+  is_request = pair.has(blocker)
+    and pair.has(row.starter)
+    and row.starter != blocker
+    and row.stage is :requested | :cleared
+  twin_row == Conversation { ..row, stage: twin_row.stage, blockers: twin_row.blockers }
+    and (twin_row.stage == row.stage or (is_request and twin_row.stage is :requested | :cleared))
     and (pair.low == blocker or twin_row.blockers.has(pair.low) == row.blockers.has(pair.low))
     and (pair.high == blocker or twin_row.blockers.has(pair.high) == row.blockers.has(pair.high))
+}
+
+pub spec fn Conversations.has_same_stages(self, twin: Conversations) -> Bool {
+  every pair: Pair { @rows.row(pair)?.stage == twin.rows.row(pair)?.stage }
 }
