@@ -1,11 +1,11 @@
 # Notes
 
 ## Open questions about the spec
-- **Should a sender be told that I cleared their message?** The ticket moves it to my `declined`, and
-  doesn't say. They aren't told: `is_declined` stays false for both of us, and their second message
-  still gets 409 `not_accepted`. A clear only takes what's in `requests`, so a sender who saw it would
-  learn their folder. One whose message was passed over, while their second account's was cleared,
-  could learn of a report or a block. Rules 5 and 12 forbid both.
+- **Should a sender be told that I cleared their message?** The ticket moves it to my `declined`,
+  and doesn't say. They aren't told: `is_declined` stays false for both of us, and their second
+  message still gets 409 `not_accepted`. A clear only takes what's in `requests`, so a sender who
+  saw it would learn their folder. One whose message was passed over, while their second account's
+  was cleared, could learn of a report or a block. Rules 5 and 12 forbid both.
 
 ### Settled by the owner
 1. **A message that nobody answers keeps its units for 90 days from sending,** exactly as long as a
@@ -44,8 +44,8 @@
 6. Nobody becomes my friend unless we both ask.
 7. Only the two of us can read our conversation, and nobody can write in my name.
 8. An open conversation stays open, and a declined one stays declined until it's opened. A cleared
-   one stays cleared until it's declined or opened. A request, or a cleared or declined message, only
-   reaches my inbox once it's open.
+   one stays cleared until it's declined or opened. A request, or a cleared or declined message,
+   only reaches my inbox once it's open.
 9. One message reserves, or is counted as held back by, at most 32 friendships.
 10. Once I change my password, or a moderator is removed, no earlier token or password works, even
     after a crash. A removed moderator never comes back, even as an ordinary member.

@@ -45,6 +45,7 @@ call $cy POST /conversations/ann/accept
 | `GET /conversations?folder=` | Lists `inbox` (the default), `requests`, `sent`, `declined`, `spam` or `blocked` |
 | `POST /conversations/:name/accept` | Accepts a stranger's first message |
 | `POST /conversations/:name/decline` | Declines it. Both members then see `is_declined` on its row |
+| `POST /requests/clear` | Moves everything in `requests` to `declined`, and returns how many as `cleared`. The senders aren't told |
 | `PUT /conversations/:name/report` | Reports it as spam. `DELETE` withdraws the report |
 | `GET /moderation/shortages?member=` | For moderators: the friendships that have held back the most messages, or just one member's |
 | `GET /healthz` | Says whether the server is ready |
@@ -55,10 +56,15 @@ page of long messages may end early. A write can be retried safely with an `idem
 A crowd of fake accounts can fill the top of the moderators' list with its own friendships, since no
 order can tell fakes from real members. So when someone complains, look them up with `member=name`.
 
-### Decline, report or block?
+### Decline, clear, report or block?
 - **Decline** an honest first message that you don't want. Its units come free at once, for your
   friendships and everyone else's on its path. The sender sees that you declined, and can't write
   again unless you accept, answer or become friends. It moves to `declined`.
+- **Clear** your requests when a crowd has buried them, once you've accepted the few that you want.
+  One call moves all the rest to `declined`, where you can still read, accept, answer, decline or
+  report each, or block its sender. Unlike a decline, it's silent, so `is_declined` stays false. It
+  frees no units, since a request holds none, and moderators don't see it. Later requests stay until
+  you deal with them, and friend requests aren't touched.
 - **Report** spam, and don't decline it first, since that would give its sender room to send more. A
   report keeps the units tied up for the rest of the 90 days, and moderators see it in their counts.
   The sender isn't told. It moves to `spam`. You can report a declined message too, but that ties
@@ -109,6 +115,8 @@ These are in src/state.stet and src/bounds.stet.
 - A conversation's starter is whoever began it, and never changes. It has only one message until the
   other member opens it, or the two become friends.
 - Only its recipient declines a message, and it then stays declined until it's opened.
+- A member only clears what's in their own `requests`, and it then stays cleared until it's opened
+  or declined. No message or conversation is ever removed.
 - An open conversation stays open, a request is never admitted later, and only a new message moves a
   conversation's count or time.
 - While a member blocks someone, they aren't friends, and that member has no request out to them,
@@ -118,8 +126,8 @@ These are in src/state.stet and src/bounds.stet.
   or withdraws another's report or block.
 
 ### That valid requests work
-These are in src/messaging.stet and src/blocks.stet. They begin once a request's sign-in, rate,
-name, text and allowance have passed, and its search has had a turn.
+These are in src/messaging.stet, src/conversations.stet and src/blocks.stet. They begin once a
+request's sign-in, rate, name, text and allowance have passed, and its search has had a turn.
 - A message is refused only if it's to its own sender, they have the conversation reported or the
   other member blocked, or it's a stranger's second. A first message is admitted if the path that
   was found still has room.
@@ -127,6 +135,9 @@ name, text and allowance have passed, and its search has had a turn.
   reported or its sender blocked. If it held units, each friendship of its path then has one to
   spare, as it does when the job ends a hold that's due.
 - A block is refused only if it's of oneself, or would be the member's 5,001st.
+- A batch of a clear changes nothing but the folder of the member's own requests, and only stops
+  short of its limit once none are left. That the route goes on to a last batch, which has no limit,
+  is only tested.
 
 ### That long searches are held to a queue
 A search with no limit on its length only runs while it holds a slot (src/main.stet). That there's
@@ -148,23 +159,26 @@ size and refill are only tested.
 - `GET /blocks` asks for the real caller's blocks, and no other route may ask for that list.
 - The moderation routes are only for staff, and a moderator can't send a message.
 
-### That a sender learns nothing of a path, a report or a block
+### That a sender learns nothing of a path, a report, a clear or a block
 src/privacy.stet and src/views.stet compare two states that differ only in what's kept from one
 member: all reservations and shortages, reports against them, whether their own first messages were
-admitted, and other people's conversations and blocks.
+admitted or cleared, and other people's conversations and blocks.
 - Sending, accepting, declining, reporting, withdrawing, blocking, unblocking, and asking for or
   ending a friendship each give that member the same result or refusal in both, whatever the search
   found.
 - Each of their folders has the same conversations, with the same summaries and sort keys.
 - The states still differ only in secrets after any of those writes is saved in both, by anyone, or
   after someone else's report or the end of a hold in just one.
+- That's also so after clearing one conversation in both, or after someone else's whole batch of a
+  clear in just one.
 
 src/block_privacy.stet goes further for a block, so that a second account doesn't help. Blocking
 leaves the same state as ending the friendship and withdrawing one's own request, apart from the
 block itself. Two such states have the same friendships, units, shortages and reports, and the same
 folders for everyone but the blocker. That lasts through the end of a hold, and through anyone's
-write that's saved in both after the same search. The search and the lists of friends and requests
-aren't part of that proof, so it's only tested that they hide a block too.
+write that's saved in both after the same search, even a clear that passes over a blocked request.
+The search and the lists of friends and requests aren't part of that proof, so it's only tested that
+they hide a block too.
 
 Those proofs stop in three places:
 - **A recipient sees which folder a stranger's first message is in,** when it arrives and when its
@@ -172,9 +186,10 @@ Those proofs stop in three places:
   their own friendships. That tells them whether an earlier message had a path, and which friend it
   went through. Moderators see counts.
 - **It covers the functions that today's handlers call,** and not the handlers' own lines, which
-  look up names, charge the allowance, plan a send again, and make every response but a saved
-  send's. package.stet keeps paths and reports from them, except for moderation's, and none may
-  look up a block directly. A new write to the State needs a case in src/privacy.stet.
+  look up names, charge the allowance, plan a send again, batch and count a clear, and make every
+  response but a saved send's. package.stet keeps paths and reports from them, except for
+  moderation's, and none may look up a block directly. A new write to the State needs a case in
+  src/privacy.stet.
 - **It doesn't cover how the store cuts a list into pages,** breaks ties or makes cursors, or how
   long a reply takes.
 
@@ -182,7 +197,8 @@ Those proofs stop in three places:
 - That the bytes sent to a sender are the same with a secret and without it, including pages and
   cursors. The scenes compare a report with silence, and a path with another, a full one and none,
   and one goes on past day 90. Others compare a block with an ended friendship or request, for its
-  target, their second account and a moderator.
+  target, their second account and a moderator. One compares a clear with none, and a cleared
+  message with one that was passed over.
 - That a stranger's first message is saved after the same wait, whatever its search finds. Its time
   still shows a search that takes or queues for longer than the wait, and one that's made again
   because its path was taken meanwhile, which a sender can bring about by sending four at once.
@@ -194,6 +210,9 @@ Those proofs stop in three places:
   ```sh
   PROGRAM=tmp/main DATA=$(mktemp -d) PORT=8081 URL=http://127.0.0.1:8081 stet run slow/crowd.stet
   ```
+- That a clear's count is right, that a retry moves nothing more, and that it outlasts a crash. The
+  gate clears 500 requests, and tries crashes and races with batches of two. slow/clear.stet, which
+  is run as above, clears over 5,000 on the built server.
 - That a hold lasts 90 days, and that the job which ends it runs on time.
 - Which 409 a refusal gets, and that `incoming` leaves out just the blocked members' requests.
 - That a list's pages leave nothing out, the limits on members, and what moderators see.
