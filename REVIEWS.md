@@ -1,0 +1,83 @@
+# Reviews
+
+## 2027-01-09, of commit 3cfafdb
+Three bugs, each seen on the built server. No message was lost, nobody read or changed what wasn't
+theirs, and no crowd got more than three messages through a friendship.
+
+### Bugs, worst first
+**1. A sender can tell from the status whether their path to someone is full.**
+- **Input.** Bo is friends with Mal, Cy and Di. Three other friends of Bo write to Cy, which fills
+  the friendship of Bo and Cy. Mal also has 4,999 fake friends, and has sent one of them a message
+  with `idempotency-key: used`. Another 600 fakes, in two groups of 300 who are all friends within
+  their group, keep sending first messages from one group to the other, 600 at a time. Meanwhile
+  Mal sends a first message to Cy, and one to Di, under that used key.
+- **Right answer.** The same status for both. SPEC.md says that senders never learn the path, and
+  rule 5 of NOTES.md that they're never told the path or the folder. The gaps that the owner
+  accepted are a reply's time, and what a second account sees in its own folders. This needs
+  neither.
+- **What it did.** Of 20 tries each:
+
+  | Mal writes to | 503 `busy` | 409 `key_reused` |
+  |-|-|-|
+  | Cy, whose path is full | 20 | 0 |
+  | Di, whose path has room | 0 | 20 |
+  | Cy, once he has accepted one of the three | 0 | 20 |
+  | Cy, once another message has filled it again | 18 | 2 |
+
+  With no key, the message to Cy got 503, and the one to Di got 201 and reached her inbox. So Mal
+  knows which folder a message will land in. With the used key, nothing is sent, so he can also
+  watch other people's messages fill and free a friendship, without anyone seeing it.
+
+**2. A very large crowd can use up the 600 messages an hour of members who have sent nothing.**
+- **Input.** 104,000 fakes sign up, 500 from each address. 100,000 of them take turns to post to
+  `/conversations/nobody/messages`, each about once a second, and get 404. After two minutes, the
+  other 4,000 join in, until they get 429. While that goes on, 300 other members, who have never
+  sent a message, each send three to a friend.
+- **Right answer.** 201 each time. NOTES.md says that a member can send 600 messages an hour, and
+  SPEC.md that a crowd gains little. These fakes have no friendships at all.
+- **What it did.** 22 of the 300 got 429 `too_many`, with `retry-after: 6`. For 20 of them, that was
+  all three messages, including the first that they'd ever sent.
+
+**3. A large clear gives too low a count if its retry overlaps it.**
+- **Input.** A member has 30,000 requests. `POST /requests/clear` is sent twice at once, with the
+  same idempotency key.
+- **Right answer.** `{"cleared":30000}` for both. They're one call, which wasn't cut short, and the
+  ticket says that `cleared` is how many it moved.
+- **What it did.** Both got 200 `{"cleared":15000}`. All 30,000 were in `declined`.
+
+### For the owner to decide
+These were all tried. Each could hurt a user, though it may be deliberate.
+- **A crowd can get an honest member's first messages refused.** NOTES.md allows 503 `busy` for a
+  long search, but a crowd can make someone else's search long. Al's only friend is Bo. Bo's friend
+  Mal has three fake friends, with 4,000 friends each. During a flood like that in bug 1, Al wrote
+  to people five friendships away, by an honest path with room, and 12 of 15 tries got 503. Once Bo
+  had ended his friendship with Mal, 5 of 5 reached an inbox. Nothing tells Al or Bo why.
+- **An account can store far more than its allowance.** One sent 100,000 empty clears in about 20
+  seconds, each with a new idempotency key. Each such account added 32 MB to `DATA`, against the 2
+  MB of text that README.md gives for a first day. Keys are kept for a day, and one address can sign
+  up 600 accounts an hour.
+- **Once memory is full, nobody can report or block.** 580 accounts filled a 36 MB limit just by
+  blocking each other. Sends, reports and blocks then got 507, and a change of password got 503.
+  Accepting, declining, clearing and logging out everywhere still worked.
+- **A crowd can bury friend requests.** 4,999 fakes put as many in one member's `incoming`, and each
+  takes a call of its own to remove.
+- **Names can look alike.** `ann` and `аnn`, with a Cyrillic first letter, can both join, and a name
+  is all that a recipient has to go by.
+- **A retry of a saved message counts toward the hour's 600.** A retry of the 600th got 429, and not
+  its first reply. Six seconds later it got that reply, and the next new message got 429.
+
+Two gaps are settled already. A sender's second accounts did show which friend a message had gone
+through. Four first messages sent at once, on a small network, showed nothing in their times.
+
+### What else was tried
+- 24 random histories of up to 700 writes, against a separate model of the rules, with kills and
+  retries. Every status, folder, list, page, message and moderators' count agreed.
+- Clears of 5,000, 5,001 and 104,000 requests, the last in one second. Two at once, and a kill
+  midway.
+- 5,100 fakes writing to one member at once, 4,999 of them from behind one friendship.
+- About 50 odd names, odd and largest texts, bad queries, another member's cursor, and the removal
+  of a moderator whose name has a space or an @.
+- Kills during eight senders' writes, a second server on the same data, data behind a link, and the
+  store's journal cut short, which stops it from starting.
+
+The 90 and 30 days weren't tried. Only their code and tests were read.
