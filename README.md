@@ -101,6 +101,14 @@ dropped. If the new name is taken, the server only logs a warning, so check that
 
 ## What's proved
 The proofs take the library's store and sign-in on trust, and say nothing of a request that panics.
+Two gaps run through all of them:
+- **Folders.** It's proved that a stranger's unanswered message is only in an inbox if it's
+  *admitted*, which means that it holds units, and that `blocked` follows the member's blocks. The
+  rest of the sorting is only tested, such as that an admitted message is in the inbox, a reported
+  one in `spam`, and a cleared one in `declined`.
+- **Routes.** The first list below holds whatever a route does. The others are mostly about the
+  functions that routes call. That each route calls the right one, for the member it names, and
+  passes on its answer, is only tested.
 
 ### For every route and job
 These are in src/state.stet and src/bounds.stet.
@@ -110,88 +118,81 @@ These are in src/state.stet and src/bounds.stet.
   units come free.
 - A message's units are reserved by its sender, along at most 32 friendships that lead to the
   recipient.
-- Accepting, answering or declining it frees them. They're freed early only by a recipient whose
-  conversation is open or declined, and who has neither it reported nor its sender blocked.
-- A conversation's starter is whoever began it, and never changes. It has only one message until the
-  other member opens it, or the two become friends.
+- Accepting, answering or declining it frees them. Nothing else frees them early, and even those
+  don't while the recipient has it reported or its sender blocked.
+- Whoever began a conversation stays its starter. It has only one message until it's *open*. Only
+  its recipient can open it, unless the two are friends.
 - Only its recipient declines a message, and it then stays declined until it's opened.
 - A member only clears what's in their own `requests`, and it then stays cleared until it's opened
   or declined. No message or conversation is ever removed.
 - An open conversation stays open, a request is never admitted later, and only a new message moves a
   conversation's count or time.
-- While a member blocks someone, they aren't friends, and that member has no request out to them,
-  and can't write to them, or open or decline their conversation. It's in that member's `blocked`
-  for just as long as the block lasts.
+- While you block someone, you aren't friends, you have no request out to them, and you can't write
+  to them, accept or decline. Your conversation is in `blocked` for just as long as the block lasts.
 - A friendship needs both members to ask. Nobody writes in another's name or conversation, or makes
   or withdraws another's report or block.
 
 ### That valid requests work
-These are in src/messaging.stet, src/conversations.stet and src/blocks.stet. They begin once a
-request's sign-in, rate, name, text and allowance have passed, and its search has had a turn.
+These are in src/messaging.stet, src/conversations.stet and src/blocks.stet. They leave out bad
+input, rate limits, a busy or full server, and moderators, who can't send or answer a message.
 - A message is refused only if it's to its own sender, they have the conversation reported or the
-  other member blocked, or it's a stranger's second. A first message is admitted if the path that
-  was found still has room.
+  other member blocked, or it's a stranger's second.
+- A first message is admitted if the path that was found still has room. Finding the path is only
+  tested, and so is that a message with no path is saved at all.
 - A recipient can always accept or answer, or decline a message that isn't open, unless they have it
-  reported or its sender blocked. If it held units, each friendship of its path then has one to
-  spare, as it does when the job ends a hold that's due.
+  reported or its sender blocked. Each friendship that it held a unit on then has one to spare, as
+  it does when the server ends the message's 90 days.
 - A block is refused only if it's of oneself, or would be the member's 5,001st.
-- A batch of a clear changes nothing but the folder of the member's own requests, and only stops
-  short of its limit once none are left. That the route goes on to a last batch, which has no limit,
-  is only tested.
+- A clear works in batches. Each changes nothing but the member's own requests, and one that isn't
+  full leaves none behind. That the call goes on until the folder is empty is only tested.
 
-### That long searches are held to a queue
-A search with no limit on its length only runs while it holds a slot (src/main.stet). That there's
-just one slot, and that the other searches are short, is only tested.
+### That long searches wait their turn
+A search for a path either has a limit on its length, or runs only when it's given a turn
+(src/main.stet). That the limit is short, and that turns come one at a time, is only tested.
 
 ### That every message is charged to its sender
 A message is only saved once its sender's allowance has been charged for all of its bytes. That's
-done once, before its path is searched for, and is only given back if the request turns out to be a
-retry of one that was saved (src/message_routes.stet). The library counts the allowance, and its
-size and refill are only tested.
+done once, and is only given back if the request turns out to be a retry of one that was saved
+(src/message_routes.stet). The allowance's size and refill are only tested.
 
 ### That nobody reads another's conversation
-- A folder has just the member's own conversations that belong there, latest first, and a page of it
-  shows nothing else (src/views.stet). A stranger's unanswered message only belongs in an inbox if
-  it's admitted.
-- A page of messages has only those between the member and whoever they named.
-- The two routes that list those pass the real caller, and no other route may call what they do. A
-  new reader in src/conversations.stet would need a proof of its own.
-- `GET /blocks` asks for the real caller's blocks, and no other route may ask for that list.
-- The moderation routes are only for staff, and a moderator can't send a message.
+- A folder has only the member's own conversations, latest first, and a page of it shows nothing
+  else (src/views.stet).
+- A page of messages has only those between the member and one other.
+- The two routes that list those ask for the real caller's, and no other route may use those lists.
+  A new way to read conversations would need a proof of its own.
+- Only `GET /blocks` may list blocks, and it asks for the real caller's. That it gets nobody else's
+  is only tested, as it is for the lists of friends.
+- A moderator can't send a message. The moderation routes are only for staff, but that staff means
+  just the moderators is only tested.
 
-### That a sender learns nothing of a path, a report, a clear or a block
-src/privacy.stet and src/views.stet compare two states that differ only in what's kept from one
-member: all reservations and shortages, reports against them, whether their own first messages were
-admitted or cleared, and other people's conversations and blocks.
-- Sending, accepting, declining, reporting, withdrawing, blocking, unblocking, and asking for or
-  ending a friendship each give that member the same result or refusal in both, whatever the search
-  found.
-- Each of their folders has the same conversations, with the same summaries and sort keys.
-- The states still differ only in secrets after any of those writes is saved in both, by anyone, or
-  after someone else's report or the end of a hold in just one.
-- That's also so after clearing one conversation in both, or after someone else's whole batch of a
-  clear in just one.
+### What a sender can't learn
+A member isn't meant to know of paths and units, reports and blocks against them, whether their own
+first messages were admitted or cleared, or other people's conversations. src/privacy.stet and
+src/views.stet prove that, whatever those secrets are:
+- The member gets the same result or refusal when they send, accept, decline, report, withdraw a
+  report, block, unblock, or ask for or end a friendship.
+- Each of their folders has the same rows.
+- That stays so after anyone's later writes, including reports and clears, and after a message's
+  90 days end.
 
-src/block_privacy.stet goes further for a block, so that a second account doesn't help. Blocking
-leaves the same state as ending the friendship and withdrawing one's own request, apart from the
-block itself. Two such states have the same friendships, units, shortages and reports, and the same
-folders for everyone but the blocker. That lasts through the end of a hold, and through anyone's
-write that's saved in both after the same search, even a clear that passes over a blocked request.
-The search and the lists of friends and requests aren't part of that proof, so it's only tested that
-they hide a block too.
+src/block_privacy.stet goes further for a block, so that a second account doesn't help. To everyone
+else, a block is the same as ending the friendship and withdrawing one's own request. It leaves the
+same friendships, units, moderators' counts and folders, then and after later writes. That the
+search for a path, and the lists of friends and requests, hide a block too is only tested.
 
-Those proofs stop in three places:
+Those proofs stop in four places:
 - **A recipient sees which folder a stranger's first message is in,** when it arrives and when its
-  hold ends. So a sender who writes to second accounts of their own can count the free units on
+  90 days end. So a sender who writes to second accounts of their own can count the free units on
   their own friendships. That tells them whether an earlier message had a path, and which friend it
   went through. Moderators see counts.
-- **It covers the functions that today's handlers call,** and not the handlers' own lines, which
-  look up names, charge the allowance, plan a send again, batch and count a clear, and make every
-  response but a saved send's. package.stet keeps paths and reports from them, except for
-  moderation's, and none may look up a block directly. A new write to the State needs a case in
-  src/privacy.stet.
-- **It doesn't cover how the store cuts a list into pages,** breaks ties or makes cursors, or how
-  long a reply takes.
+- **They don't cover 503 `busy`, which can give a secret away.** A sender with a crowd of fakes can
+  tell from it whether their shortest path to someone is full (bug 1 in REVIEWS.md).
+- **They don't cover what a route adds,** such as its rate limits and a clear's count. package.stet
+  keeps paths and reports from every route but moderation's, and none may look up a block directly.
+  A new kind of write needs a case in src/privacy.stet.
+- **They don't cover how a list is cut into pages,** its ties or its cursors, or how long a reply
+  takes.
 
 ## What's only tested
 - That the bytes sent to a sender are the same with a secret and without it, including pages and
@@ -205,15 +206,18 @@ Those proofs stop in three places:
   Saving a path also takes up to 0.1 ms. The times of other requests aren't compared.
 - That the shortest path with room is found whenever there's one of up to 32 friendships, so that a
   send isn't planned again forever. Generated histories are checked against a plain model.
-- That a crowd's long searches don't hold up other members. The gate tests their queue, and this
-  tries the built server under load, on a quiet machine:
+- That a crowd's long searches don't hold up members whose own searches are short. The others can
+  get 503 `busy`, and a crowd nearby can make their searches long. The gate tests the queue, and
+  this tries the built server under load, on a quiet machine:
   ```sh
   PROGRAM=tmp/main DATA=$(mktemp -d) PORT=8081 URL=http://127.0.0.1:8081 stet run slow/crowd.stet
   ```
 - That a clear's count is right, that a retry moves nothing more, and that it outlasts a crash. The
   gate clears 500 requests, and tries crashes and races with batches of two. slow/clear.stet, which
-  is run as above, clears over 5,000 on the built server.
-- That a hold lasts 90 days, and that the job which ends it runs on time.
+  is run as above, clears over 5,000 on the built server. The count of one that large is too low if
+  its retry overlaps it (bug 3 in REVIEWS.md).
+- That an unanswered message keeps its units and its place in the inbox for 90 days, and that the
+  job which ends them runs on time.
 - Which 409 a refusal gets, and that `incoming` leaves out just the blocked members' requests.
 - That a list's pages leave nothing out, the limits on members, and what moderators see.
 - That no earlier token or password works after a change of password or a moderator's removal,
