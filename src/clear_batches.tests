@@ -1,39 +1,18 @@
 // Clears that take several changes. They run on a server with a route that clears two at a time.
 import tasks
-import server/auth
 import server/http { Request, Response, SignedIn }
-import server/members
 import server/saved_state
 import server/saved_state_disk
 import server/scenarios { Reply, TestClient, power_loss, start }
 import server/verbs { Verbs }
-import ./accounts
 import ./message_routes
 import ./scenes { accept_from, folder, sign_up, write_to }
 import ./state { database }
 
 fn main() {
   with saved_state.Store = saved_state_disk.open(database) {
-    http.serve(
-      "127.0.0.1",
-      8090,
-      http.Config {},
-      sign_in,
-      http.coded_errors,
-      add_routes,
-      store: database.upkeep(),
-    )
+    scenes.serve_with(router => router.write("POST /clear-in-twos", clear_in_twos))
   }
-}
-
-fn sign_in(request: http.SignInRequest) -> auth.SignIn<Text> {
-  members.identify_caller(request, database.members())
-}
-
-fn add_routes(edit router: http.Router<Text>) {
-  accounts.add_routes(edit router)
-  message_routes.add_routes(edit router)
-  router.write("POST /clear-in-twos", clear_in_twos)
 }
 
 fn clear_in_twos(caller: SignedIn<Text>, request: Request) -> Response {

@@ -1,4 +1,15 @@
-import server/saved_state
+import server/http { SignedIn }
+import server/members
+import server/rules
+import server/saved_state { Operator }
+import server/saved_state_disk
+import server/scenarios { TestClient }
+import server/verbs { Verbs }
+import ./accounts
+import ./scenes {
+  accept_from, befriend, folder, folders_with, friends_of, gets_through, is_conflict, log_in,
+  sign_up, write_to,
+}
 import ./state { State }
 
 // A search takes no time on a scene's clock, so a sleep stands in for it.
@@ -56,4 +67,112 @@ test "a search is quick until it has read too many names, and a long one still f
 
   _ = messaging.send(edit state, saved_state.fake_tx("ann", Moment.epoch()), "bo", "hello", plan)
   expect state.conversations.in_folder("bo", :inbox, "", 50).items.size == 1
+}
+
+// ## Floods
+
+// The scenes below run on a server with two more routes, which stand in for thousands of fakes.
+fn main() {
+  store = saved_state_disk.open(database)
+  operator = store.operator()
+  with saved_state.Store = take store {
+    members.add_admin_from_env("MODERATOR", "PASSWORD", database, accounts.moderator_role)
+    scenes.serve_with(router => {
+      router.with(http.Options { time_limit: 1m, cpu: 10s }, group => {
+        group.write("POST /fakes/:count", (caller: SignedIn<Text>, count: Size) => {
+          add_fake_friends(operator, caller, count)
+        })
+
+        group.write("POST /long-search", (_: SignedIn<Text>) => {
+          _ = in_turn(() => tasks.sleep(25s))
+        })
+      })
+    })
+  }
+}
+
+fn with_fakes(scene: fn()) {
+  scenarios.run(main, settings: ["MODERATOR=moderator", "PASSWORD=moderator password"], scene)
+}
+
+fn add_fake_friends(operator: Operator, caller: SignedIn<Text>, count: Size) {
+  fakes = List.filled_by(count, at => "{caller.id} fake {at}")
+  tasks.each_index(count, max_tasks: 100, at => {
+    database.change(rules.no_caller(), (state, tx) => {
+      tx.act_for(operator, fakes[at])
+      _ = state.friends.ask(tx, caller.id)
+    })
+  })
+
+  database.change(caller, (state, tx) => for fake in fakes { _ = state.friends.ask(tx, fake) })
+}
+
+// Takes the steps while that many long searches, of 25 seconds each, are running or queued.
+fn during_flood(size: Size, steps: fn()) {
+  fake = log_in("zed")
+  _ = tasks.all(
+    () => {
+      _ = tasks.sleep(100ms)
+      steps()
+    },
+    () => tasks.map_index(size, _ => fake.post("/long-search", "")),
+  )
+}
+
+data Case { mal: TestClient, cy: TestClient, di: TestClient, zed: TestClient }
+
+// Mal's path to Cy is full, so that search is long. His path to Di has room, and Zed has none.
+fn full_path_to_cy() -> Case {
+  bo = sign_up("bo")
+  [mal, cy, di] = friends_of(bo, ["mal", "cy", "di"]) else panic("there are three")
+  for other in friends_of(bo, ["a", "b", "c"]) { expect gets_through(other, cy) }
+  expect mal.post("/fakes/4999", "").status() == 204
+  expect write_to(mal.with_header("idempotency-key", "used"), "bo").status() == 201
+  Case { mal, cy, di, zed: sign_up("zed") }
+}
+
+fn shortages_of_bo() -> Int {
+  log_in("moderator").get("/moderation/shortages?member=bo").int_at("shortages.size")
+}
+
+test "during a flood, a sender gets the same answer for a full path, a free one and none"
+    with scenarios {
+  set_time_limit(5m)
+  with_fakes(() => {
+    Case { mal, cy, di, zed } = full_path_to_cy()
+    during_flood(64, () => {
+      for recipient in [cy, di, zed] {
+        for _ in 0..20 {
+          reused = write_to(mal.with_header("idempotency-key", "used"), recipient.name)
+          expect is_conflict(reused, "key_reused")
+        }
+
+        expect folders_with(recipient, "mal").is_empty()
+        sent = write_to(mal, recipient.name)
+        expect sent.status() == 201 and sent.int_at("number") == 1
+      }
+    })
+
+    expect [cy, di, zed].flat_map(one => folders_with(one, "mal"))
+      == ["requests", "inbox", "requests"]
+    expect shortages_of_bo() == 0
+  })
+}
+
+test "a long search finds its path if it gets a turn, and otherwise leaves a request"
+    with scenarios {
+  set_time_limit(5m)
+  flood = each(0, 1, 64)
+  with_fakes(() => {
+    Case { mal, cy, di, .. } = full_path_to_cy()
+    befriend(cy, di)
+    during_flood(flood, () => expect write_to(mal, "cy").status() == 201)
+    expect folders_with(cy, "mal") == [if flood == 0 { "inbox" } else { "requests" }]
+    expect shortages_of_bo() == 0
+
+    // A request holds no units, so all three are left on the friendship of Mal and Bo.
+    admitted = friends_of(log_in("bo"), ["d", "e", "f"]).count(other => gets_through(mal, other))
+    expect admitted == if flood == 0 { 2 } else { 3 }
+    expect accept_from(cy, "mal").status() == 204 and write_to(mal, "cy").int_at("number") == 2
+  })
 }
