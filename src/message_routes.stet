@@ -173,6 +173,11 @@ fn deliver(
 ) -> Response {
   claim before reply_to_send(_, _, _, saved, _) { saved == text }
 
+  // Only the change can refuse a message, and privacy.stet proves that its refusals hide the path.
+  claim if fails error.Error(refusal) {
+    any saved_state.Database<State>.write failed reason { identical(reason, refusal) }
+  }
+
   // A plan only goes stale when another request's change has been saved.
   var plan = planning.first_plan(request, caller.id, recipient)
   loop {
