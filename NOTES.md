@@ -1,11 +1,7 @@
 # Notes
 
 ## Open questions about the spec
-- **Should a sender be told that I cleared their message?** The ticket moves it to my `declined`,
-  and doesn't say. They aren't told: `is_declined` stays false for both of us, and their second
-  message still gets 409 `not_accepted`. A clear only takes what's in `requests`, so a sender who
-  saw it would learn their folder. One whose message was passed over, while their second account's
-  was cleared, could learn of a report or a block. Rules 5 and 12 forbid both.
+None.
 
 ### Settled by the owner
 1. **A message that nobody answers keeps its units for 90 days from sending,** exactly as long as a
@@ -29,6 +25,11 @@
    thief with a token could keep guessing the old password, and so hold up its owner's change.
 9. **I may still turn down a friend request from someone whom I block.** They see it go, but that
    doesn't show the block, since anyone can turn a request down.
+10. **A clear is silent.** `is_declined` stays false for both of us, and the sender's second message
+    still gets 409 `not_accepted`. A clear only takes what's in `requests`, so a sender who saw it
+    would learn their folder, and with a second account, of a report or a block.
+11. **A first message whose long search gets no turn waits in requests,** even an honest one.
+    Refusing it would show the sender how long their search was.
 
 ## Rules that must always hold
 1. None of my friendships ever carries more reservations than its capacity.
@@ -61,6 +62,8 @@
 15. Clearing moves only what was in my own requests, and no message is lost. Nobody else can tell
     that I cleared.
 16. Once I have the reply to a clear, all that it counted has left my requests, even after a crash.
+17. Whether my first message has a path, which one, and whether it has room never change the status
+    or the body that I get, even during a flood. Its `sent_at` shows only what the reply's time does.
 
 ## Other rules
 - Friends write to each other without using trust, and an open conversation stays open if the
@@ -69,8 +72,8 @@
 - A first message that's still unanswered after 90 days moves from the inbox to requests, where it
   can still be accepted.
 - A stranger's first message takes a quarter of a second to send, so that its search can't be timed.
-- Searches that read more than 10,000 names from lists of friends run one at a time. A first message
-  that finds 64 of them queued, or waits 20 seconds for its turn, gets 503 `busy` and isn't sent.
+- A search that's still waiting for its turn at a shutdown gives up 3 seconds after its message came,
+  and the message goes to requests.
 - A sender finds their first message in `sent` until it's open. A second one gets 409 `declined` if
   it was declined, and otherwise 409 `not_accepted`.
 - If a waiting sender and their recipient become friends, the sender can write again. The first

@@ -76,6 +76,16 @@ order can tell fakes from real members. So when someone complains, look them up 
   `blocked_by_you` if you write, accept, decline or ask for their friendship. Unblocking doesn't
   bring a friendship back. You can block 5,000 members.
 
+### When a search gets no turn
+A first message is never refused because of its search for a path. A search is *long* if it reads
+more than 10,000 names from lists of friends, and long ones run one at a time. One is given up if it
+finds 64 of them running or queued, has no turn within 20 seconds, hasn't ended after 24, or needs
+over 240 MiB. Its message then gets the usual 201, and waits in requests. It holds no units, and adds
+nothing to the moderators' counts.
+
+So during a flood, an honest message may land in requests though it had a path, and a crowd nearby
+can make its search long. A short search still finds its path.
+
 ### Watching the disk
 Each member can send 600 messages an hour, and has an allowance of 1,000,000 bytes of text in UTF-8,
 which comes back evenly over 24 hours. A message past either limit gets 429 `too_many`, with
@@ -186,8 +196,9 @@ Those proofs stop in four places:
   90 days end. So a sender who writes to second accounts of their own can count the free units on
   their own friendships. That tells them whether an earlier message had a path, and which friend it
   went through. Moderators see counts.
-- **They don't cover 503 `busy`, which can give a secret away.** A sender with a crowd of fakes can
-  tell from it whether their shortest path to someone is full (bug 1 in REVIEWS.md).
+- **They don't cover running out of time or memory.** It's proved that once a message has been
+  charged, only the change that would save it can refuse it (src/message_routes.stet). That its
+  search gives up in time for that change is only tested.
 - **They don't cover what a route adds,** such as its rate limits and a clear's count. package.stet
   keeps paths and reports from every route but moderation's, and none may look up a block directly.
   A new kind of write needs a case in src/privacy.stet.
@@ -206,9 +217,9 @@ Those proofs stop in four places:
   Saving a path also takes up to 0.1 ms. The times of other requests aren't compared.
 - That the shortest path with room is found whenever there's one of up to 32 friendships, so that a
   send isn't planned again forever. Generated histories are checked against a plain model.
-- That a crowd's long searches don't hold up members whose own searches are short. The others can
-  get 503 `busy`, and a crowd nearby can make their searches long. The gate tests the queue, and
-  this tries the built server under load, on a quiet machine:
+- That a crowd's long searches don't hold up members whose own searches are short, or change
+  anyone's answer. The gate tests the queue, and this tries the built server under load, on a quiet
+  machine:
   ```sh
   PROGRAM=tmp/main DATA=$(mktemp -d) PORT=8081 URL=http://127.0.0.1:8081 stet run slow/crowd.stet
   ```

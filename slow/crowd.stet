@@ -15,13 +15,15 @@ fn expect_prompt<E>(what: Str, request: fn() fails E) fails E {
   if taken > 500ms { panic("{what} took {taken}") }
 }
 
-// Every sender writes to every recipient, and carries on if they're turned away.
+// Every sender writes to every recipient, and none may be turned away.
 fn flood(senders: [Member], recipients: [Member]) {
   tasks.each_index(
     senders.size,
     at => for recipient in recipients {
       if tasks.is_canceled() { return }
-      senders[at].write_to(recipient.name, "hello") catch _ {}
+      senders[at].write_to(recipient.name, "hello") catch e {
+        if not tasks.is_canceled() { panic("a fake's message was refused: {e}") }
+      }
     },
   )
 }

@@ -24,7 +24,7 @@ pub fn add_routes(edit router: http.Router<Text>) {
   router.write("POST /requests/clear", clear_requests)
 
   // With a time limit of its own, a send that's waiting doesn't take up a quick request's slot.
-  router.with(http.Options { time_limit: 30s }, group => {
+  router.with(http.Options { time_limit: planning.time_limit }, group => {
     group.write("POST /conversations/:name/messages", send)
   })
 
@@ -179,7 +179,7 @@ fn deliver(
   }
 
   // A plan only goes stale when another request's change has been saved.
-  var plan = planning.first_plan(request, caller.id, recipient)
+  var plan = planning.first_plan(caller.id, recipient)
   loop {
     return database.write(request, caller, (state, tx) => {
       reply_to_send(edit state, tx, recipient, text, plan) catch StalePlan {} {
@@ -188,7 +188,7 @@ fn deliver(
       }
     }) catch e {
       if e.client_code() != stale_plan { fail e }
-      plan = planning.new_plan(request, caller.id, recipient)
+      plan = planning.new_plan(caller.id, recipient)
       continue
     }
   }

@@ -15,6 +15,9 @@ pub type Plan { search: Search? }
 
 pub fn Plan.without_search() -> Plan { Plan { search: none } }
 
+// For a search that couldn't be made. It's never stale, and holds and counts nothing.
+pub fn Plan.given_up() -> Plan { Plan { search: :no_path([]) } }
+
 // Whether this is a stranger's first message, which its sender knows already.
 pub fn needs_path(state: State, sender: Str, recipient: Str) -> Bool {
   sender != recipient

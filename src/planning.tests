@@ -3,7 +3,7 @@ import server/members
 import server/rules
 import server/saved_state { Operator }
 import server/saved_state_disk
-import server/scenarios { TestClient }
+import server/scenarios { TestClient, send_sigterm, start }
 import server/verbs { Verbs }
 import ./accounts
 import ./scenes {
@@ -20,23 +20,28 @@ test "the time that a search takes is part of the wait, and isn't added to it" {
   expect Clock.monotonic() - began == 250ms
 }
 
-fn refuse() -> Bool { fail busy() }
-
 test "a search that's turned away takes the same time" {
-  began = Clock.monotonic()
-  expect in_planning_time(() => refuse()) fails error.Error { status: 503, .. }
-  expect Clock.monotonic() - began == 250ms
+  _ = tasks.limit_waits(time_limit, () => {
+    tasks.all(
+      () => search_at_once(64, 1s),
+      () => {
+        _ = tasks.sleep(1ms)
+        began = Clock.monotonic()
+        expect in_planning_time(() => in_turn(() => true)) is none
+        expect Clock.monotonic() - began == 250ms
+      },
+    )
+  })
 }
 
 // Returns when each search ended, for those that weren't turned away.
 fn search_at_once(count: Size, search_time: Duration) -> List<Duration> {
   began = Clock.monotonic()
-  ends = tasks.map_index(count, _ => {
-    _ = in_turn(() => tasks.sleep(search_time)) catch error.Error { status: 503, .. } {
-      return none
-    }
-
-    some(Clock.monotonic() - began)
+  ends = tasks.limit_waits(time_limit, () => {
+    tasks.map_index(count, _ => {
+      _ = try in_turn(() => tasks.sleep(search_time))
+      some(Clock.monotonic() - began)
+    })
   })
 
   ends.filter_map(end => end).sorted()
@@ -78,7 +83,7 @@ fn main() {
   with saved_state.Store = take store {
     members.add_admin_from_env("MODERATOR", "PASSWORD", database, accounts.moderator_role)
     scenes.serve_with(router => {
-      router.with(http.Options { time_limit: 1m, cpu: 10s }, group => {
+      router.with(http.Options { time_limit, cpu: 10s }, group => {
         group.write("POST /fakes/:count", (caller: SignedIn<Text>, count: Size) => {
           add_fake_friends(operator, caller, count)
         })
@@ -174,5 +179,26 @@ test "a long search finds its path if it gets a turn, and otherwise leaves a req
     admitted = friends_of(log_in("bo"), ["d", "e", "f"]).count(other => gets_through(mal, other))
     expect admitted == if flood == 0 { 2 } else { 3 }
     expect accept_from(cy, "mal").status() == 204 and write_to(mal, "cy").int_at("number") == 2
+  })
+}
+
+test "a shutdown doesn't refuse a message whose search is still queued" with scenarios {
+  set_time_limit(5m)
+  with_fakes(() => {
+    Case { mal, cy, .. } = full_path_to_cy()
+    during_flood(1, () => {
+      (sent, _) = tasks.all(
+        () => write_to(mal, "cy"),
+        () => {
+          _ = tasks.sleep(100ms)
+          send_sigterm()
+        },
+      )
+
+      expect sent.status() == 201
+    })
+
+    start([])
+    expect folders_with(cy, "mal") == ["requests"]
   })
 }
