@@ -64,6 +64,8 @@ None.
 16. Once I have the reply to a clear, all that it counted has left my requests, even after a crash.
 17. Whether my first message has a path, which one, and whether it has room never change the status
     or the body that I get, even during a flood. Its `sent_at` shows only what the reply's time does.
+18. Nobody can hold a request open to use my token after it has ended, whether to read, to write or
+    to use up my limits. It gets 401.
 
 ## Other rules
 - Friends write to each other without using trust, and an open conversation stays open if the

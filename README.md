@@ -234,6 +234,7 @@ Those proofs stop in four places:
 - That no earlier token or password works after a change of password or a moderator's removal,
   including after a crash. package.stet forbids the calls that would let a removed moderator back.
 - That `POST /logout-all` ends every earlier token, and that wrong guesses don't hold it up.
+- That every route refuses a token which ended while the request was held open.
 - That crashes, retries and simultaneous requests lose nothing that was acknowledged.
 
 ## What's checked as it runs

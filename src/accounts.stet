@@ -5,10 +5,12 @@ import settings
 import unicode
 import server/account
 import server/http { Anyone, NoLimit, Request, Response, SignedIn }
+import server/marks
 import server/members
 import server/rules
+import server/saved_state
 import server/verbs { Verbs }
-import ./state { database }
+import ./state { State, database }
 
 // Ordinary members have the role 0.
 pub const moderator_role = 1
@@ -32,6 +34,26 @@ pub fn id_of(everyone: members.Members, name: Str) -> Text {
 
 pub fn name_of(everyone: members.Members, id: Str) -> Text {
   everyone.get(id)?.name else panic("accounts are never removed")
+}
+
+// The library checks a token as a request's headers arrive, and again in each change. In between, a
+// thief can hold the request open, so call this before using a token for anything but a change.
+pub fn refuse_if_token_ended(caller: rules.Actor<Text>) {
+  if not database.members().list_sessions(caller).any(session => session.is_current) {
+    fail error.new(401, "sign in to do this", code: "bad_key")
+  }
+}
+
+// Every route reads through this. It takes the State before it checks the token, so nothing that
+// was saved after the token ended can show, even in a failure.
+pub fn read_as<T: Copy + Owned>(
+  caller: rules.Actor<Text>,
+  request: Request,
+  read: pure fn(State) -> T fails error.Error allowing marks.Rows,
+) -> T {
+  state = database.state()
+  refuse_if_token_ended(caller)
+  saved_state.read(request, state, read)
 }
 
 data Named is Json { name: Text }

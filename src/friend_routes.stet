@@ -1,9 +1,10 @@
 // The routes for making, listing and ending friendships and blocks.
 import json { Json }
 import server/http { Request, Response, SignedIn }
+import server/rules
 import server/store { Page }
 import server/verbs { Verbs }
-import ./accounts { id_of, name_of }
+import ./accounts { id_of, name_of, read_as }
 import ./blocking
 import ./blocks { Blocks }
 import ./friends { Relation }
@@ -34,7 +35,7 @@ fn names_in(page: Page<Text>) -> Names {
 }
 
 fn list(caller: SignedIn<Text>, request: Request, wanted: Wanted) -> Names {
-  page = database.read(request, state => {
+  page = read_as(rules.caller(caller), request, state => {
     state.friends.page(caller.id, wanted.relation, state.blocks, wanted.from, wanted.limit)
   })
 
@@ -61,7 +62,13 @@ data WantedBlocks is http.Query { from: Text = "", limit: PageSize = paging.usua
 fn list_blocks(caller: SignedIn<Text>, request: Request, wanted: WantedBlocks) -> Names {
   claim before Blocks.page(_, member, _, _) { member == caller.id }
 
-  names_in(database.read(request, state => state.blocks.page(caller.id, wanted.from, wanted.limit)))
+  names_in(
+    read_as(
+      rules.caller(caller),
+      request,
+      state => state.blocks.page(caller.id, wanted.from, wanted.limit),
+    )
+  )
 }
 
 fn block(caller: SignedIn<Text>, request: Request, name: Str) -> Response {

@@ -5,9 +5,10 @@ import system
 import server/http { Request, Response, SignedIn }
 import server/jobs
 import server/rate
+import server/rules
 import server/saved_state { Tx }
 import server/verbs { Verbs }
-import ./accounts { id_of, moderator_role, name_of }
+import ./accounts { id_of, moderator_role, name_of, read_as }
 import ./conversations { Conversations, Folder, MessageText }
 import ./messaging { Plan, StalePlan }
 import ./paging { PageSize }
@@ -53,7 +54,7 @@ FolderView is Json { writes_null = true }
 fn list_folder(caller: SignedIn<Text>, request: Request, wanted: WantedFolder) -> FolderView {
   claim before Conversations.in_folder(_, member, _, _, _) { member == caller.id }
 
-  page = database.read(request, state => {
+  page = read_as(rules.caller(caller), request, state => {
     state.conversations.in_folder(caller.id, wanted.folder, wanted.from, wanted.limit)
   })
 
@@ -78,7 +79,7 @@ fn list_messages(caller: SignedIn<Text>, request: Request, name: Str, wanted: Wa
   claim before Conversations.messages_between(_, member, _, _, _) { member == caller.id }
 
   other = id_of(database.members(), name)
-  page = database.read(request, state => {
+  page = read_as(rules.caller(caller), request, state => {
     state.conversations.messages_between(caller.id, other, wanted.from, wanted.limit)
   })
 
@@ -141,6 +142,9 @@ fn send(caller: SignedIn<Text>, request: Request, name: Str, new: NewMessage) ->
     rate.over_limit_error,
     rate.refund,
   ]
+
+  // A token that has ended mustn't use up its owner's limits.
+  accounts.refuse_if_token_ended(rules.caller(caller))
 
   // A moderator's counts would show them their own message's path, and whether it was reported.
   if caller.role >= moderator_role {

@@ -2,9 +2,10 @@
 import json { Json }
 import server/http { Request, Staff }
 import server/jobs
+import server/rules
 import server/saved_state { Tx }
 import server/verbs { Verbs }
-import ./accounts { id_of, name_of }
+import ./accounts { id_of, name_of, read_as }
 import ./paging { PageSize }
 import ./pair { Pair }
 import ./shortages { Shortage }
@@ -43,9 +44,9 @@ data ShortageView {
 data ShortageList { shortages: List<ShortageView>, next: Text? }
 ShortageList is Json { writes_null = true }
 
-fn list_shortages(_: Staff<Text>, request: Request, wanted: Wanted) -> ShortageList {
+fn list_shortages(caller: Staff<Text>, request: Request, wanted: Wanted) -> ShortageList {
   member = wanted.member.map(name => id_of(database.members(), name))
-  (rows, next) = database.read(request, state => {
+  (rows, next) = read_as(rules.staff(caller), request, state => {
     page = match member {
       some(id) => state.shortages.worst_of(id, wanted.from, wanted.limit)
       none => state.shortages.worst(wanted.from, wanted.limit)
