@@ -4,16 +4,9 @@ import exec
 import settings
 import tasks
 import web
-import /test/client { Member, join, make_group, start }
+import /test/client { Member, expect_prompt, join, make_group, start }
 
 const group_size = 280
-
-fn expect_prompt<E>(what: Str, request: fn() fails E) fails E {
-  began = Clock.monotonic()
-  request()
-  taken = Clock.monotonic() - began
-  if taken > 500ms { panic("{what} took {taken}") }
-}
 
 // Every sender writes to every recipient, and none may be turned away.
 fn flood(senders: [Member], recipients: [Member]) {

@@ -21,6 +21,7 @@ fn Member.request(self, method: Str, path: Url, body: web.Body) -> web.Response 
     body,
     headers: [("authorization", "Bearer {@token}")],
     credential_headers: web.allow_credential_headers(),
+    timeout: 35s,  // The server's own limit comes first.
   })
 }
 
@@ -54,6 +55,13 @@ pub fn expect_count(member: Member, path: Url, field: Str, expected: Int) {
   }
 
   if found != expected { panic("{path} has {found} {field}, and not {expected}") }
+}
+
+pub fn expect_prompt<E>(what: Str, request: fn() fails E) fails E {
+  began = Clock.monotonic()
+  request()
+  taken = Clock.monotonic() - began
+  if taken > 500ms { panic("{what} took {taken}") }
 }
 
 // Signs up members who are all friends of each other.
