@@ -1,5 +1,5 @@
 import tasks
-import server/scenarios { TestClient, day, kill, move_clock, start, wait }
+import server/scenarios { TestClient, day, kill, move_clock, set_disk_fault, start, wait }
 import ./scenes {
   Circle, Town, used_up_town, accept_from, befriend, circle, counts_for_ann_and_bo, field_in,
   folder, folders_with, friends_of, gets_through, is_conflict, line_of, log_in, report, sign_up,
@@ -92,6 +92,51 @@ test "a crowd that writes all at once gets just what its friendships carry" with
     expect statuses.all(status => status == 201)
     expect folder(ann, "inbox").size == 6 and folder(ann, "requests").size == 2
   })
+}
+
+// Returns who writes to whom. Each message has to cross one of the 40 ways between two members.
+fn competing_messages(shape: Str, count: Size) -> List<(TestClient, TestClient)> {
+  (near, far) = (sign_up("near"), sign_up("far"))
+  for at in 0..40 {
+    way = friends_of(near, ["way{at}"])[0]
+    befriend(
+      if shape == "uneven" and at % 2 == 1 { friends_of(way, ["on{at}"])[0] } else { way },
+      far,
+    )
+  }
+
+  List.filled_by(count, at => {
+    sender = if shape == "one sender" { near } else { friends_of(near, ["from{at}"])[0] }
+    (sender, if shape == "one recipient" { far } else { friends_of(far, ["to{at}"])[0] })
+  })
+}
+
+// Work takes no time in a scene, so a slow disk puts a price on each try.
+test "first messages that compete for paths fill them all, and hold up nobody else" with scenarios {
+  set_time_limit(5m)
+  shape = each("one recipient", "one sender", "many of each", "uneven")
+  with_server(() => {
+    befriend(sign_up("ann"), sign_up("bo"))
+    ann = log_in("ann")
+    messages = competing_messages(shape, 125)
+
+    set_disk_fault(:slow(1s))
+    (statuses, _) = tasks.all(
+      () => tasks.map(messages, ((sender, recipient)) => write_to(sender, recipient.name).status()),
+      () => for _ in 0..10 {
+        began = Clock.monotonic()
+        expect write_to(ann, "bo").status() == 201 and Clock.monotonic() - began < 3s
+      },
+    )
+
+    expect statuses.count(status => status == 201) == 125
+    set_disk_fault(:ok)
+    expect messages.count(((sender, recipient)) => is_in_inbox(recipient, sender.name)) == 120
+  })
+}
+
+fn is_in_inbox(member: TestClient, name: Str) -> Bool {
+  member.get("/conversations?limit=200").contains("\"{name}\"")
 }
 
 test "two strangers who write to each other at once have one open conversation" with scenarios {
