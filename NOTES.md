@@ -1,7 +1,10 @@
 # Notes
 
 ## Open questions about the spec
-None.
+- **May a short search ever be given up?** The ticket says that one still finds its path in a flood,
+  and that no search may change a status. If thousands of short searches are queued at once, both
+  can't hold within a send's 30 seconds without holding up other members. So one that has no turn
+  after 20 seconds is given up like a long one, and its message gets 201 and waits in requests.
 
 ### Settled by the owner
 1. **A message that nobody answers keeps its units for 90 days from sending,** exactly as long as a

@@ -86,6 +86,11 @@ nothing to the moderators' counts.
 So during a flood, an honest message may land in requests though it had a path, and a crowd nearby
 can make its search long. A short search still finds its path.
 
+Messages that are sent at once may plan the same path. Those that lose it search again, in turn, so
+they fill every path that has room. Short searches of over 1,000 names also take turns, so that other
+requests can go first. Neither of those queues has a limit on its length, and a search only leaves
+one for requests after 20 seconds, which takes thousands of searches at once or a failing disk.
+
 ### Watching the disk
 Each member can send 600 messages an hour, and has an allowance of 1,000,000 bytes of text in UTF-8,
 which comes back evenly over 24 hours. A message past either limit gets 429 `too_many`, with
@@ -148,7 +153,7 @@ input, rate limits, a busy or full server, and moderators, who can't send or ans
 - A message is refused only if it's to its own sender, they have the conversation reported or the
   other member blocked, or it's a stranger's second.
 - A first message is admitted if the path that was found still has room. Finding the path is only
-  tested, and so is that a message with no path is saved at all.
+  tested. One for which no path was found is saved too.
 - A recipient can always accept or answer, or decline a message that isn't open, unless they have it
   reported or its sender blocked. Each friendship that it held a unit on then has one to spare, as
   it does when the server ends the message's 90 days.
@@ -223,6 +228,8 @@ Those proofs stop in four places:
   ```sh
   PROGRAM=tmp/main DATA=$(mktemp -d) PORT=8081 URL=http://127.0.0.1:8081 stet run slow/crowd.stet
   ```
+- That first messages which are sent at once fill every path, and don't hold up other members. The
+  gate sends 125 in a scene. slow/at_once.stet, which is run as above, sends 1,600.
 - That a clear's count is right, that a retry moves nothing more, and that it outlasts a crash. The
   gate clears 500 requests, and tries crashes and races with batches of two. slow/clear.stet, which
   is run as above, clears over 5,000 on the built server. The count of one that large is too low if

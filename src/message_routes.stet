@@ -182,20 +182,18 @@ fn deliver(
     any saved_state.Database<State>.write failed reason { identical(reason, refusal) }
   }
 
-  // A plan only goes stale when another request's change has been saved.
-  var plan = planning.first_plan(caller.id, recipient)
-  loop {
-    return database.write(request, caller, (state, tx) => {
+  planning.plan_and_save(caller.id, recipient, planner => {
+    database.write(request, caller, (state, tx) => {
+      plan = planner.plan(state, caller.id, recipient)
       reply_to_send(edit state, tx, recipient, text, plan) catch StalePlan {} {
         tx.rollback()  // This lets the request write again.
         fail error.conflict(code: stale_plan)
       }
     }) catch e {
       if e.client_code() != stale_plan { fail e }
-      plan = planning.new_plan(caller.id, recipient)
-      continue
+      return none
     }
-  }
+  })
 }
 
 const stale_plan = "stale_plan"

@@ -77,6 +77,11 @@ pub fn send(edit state: State, tx: Tx, recipient: Str, text: MessageText, plan: 
 
   claim if fails StalePlan(_) { not may_talk(old state, tx.user_id, recipient) }
 
+  // A plan with no path never has to be made again.
+  claim if plan.search is some(:no_path(_)) and not is_refused(old state, tx.user_id, recipient) {
+    succeeds
+  }
+
   // A stranger's first message is admitted if the plan's path still has room.
   claim if plan.search is some(:free(path))
       and (old state).trust.can_carry((old state).friends, tx.user_id, recipient, path)

@@ -135,6 +135,24 @@ test "first messages that compete for paths fill them all, and hold up nobody el
   })
 }
 
+test "competing first messages that run out of time for a turn are still saved" with scenarios {
+  set_time_limit(5m)
+  with_server(() => {
+    messages = competing_messages("one recipient", 125)
+    set_disk_fault(:slow(2s))
+    statuses = tasks.map(messages, ((sender, _)) => write_to(sender, "far").status())
+    expect statuses.all(status => status == 201)
+
+    set_disk_fault(:ok)
+    far = log_in("far")
+    [inbox, requests] = ["inbox", "requests"].map(name => {
+      far.get("/conversations?folder={name}&limit=200").int_at("conversations.size")
+    }) else panic("there are two")
+
+    expect inbox + requests == 125 and inbox < 120
+  })
+}
+
 fn is_in_inbox(member: TestClient, name: Str) -> Bool {
   member.get("/conversations?limit=200").contains("\"{name}\"")
 }

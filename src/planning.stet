@@ -1,10 +1,11 @@
-// Runs the search for a send's path, so that a long one neither changes the reply, nor shows in its
-// time, nor holds up other members.
+// Runs the search for a send's path, so that it neither changes the reply, nor shows in its time,
+// nor holds up other members.
+import error
 import tasks
-import server/http
+import server/http { Response }
 import server/slots
 import ./messaging { Plan }
-import ./state { database }
+import ./state { State, database }
 
 // How long a send may take in all. Its searches give up in time to leave some for saving it.
 pub const time_limit = 30s
@@ -12,18 +13,59 @@ pub const time_limit = 30s
 // Far longer than a search usually takes.
 const planning_time = 250ms
 
-// A search that reads this many names takes a millisecond or two.
+// A search that reads this many names takes well under a millisecond, and needs no turn.
+const tiny_search_names = 1_000
+
+// One that reads this many takes a few milliseconds. Any more, and it's long.
 const quick_search_names = 10_000
 
 // Just under a request's own limit, which would end the request and not just its search.
 const long_search_limits = tasks.Limits { memory: 240 << 20 }
 
+// The searches that take turns. Other writers wait for those that are made in a change, and it
+// takes several of those at once to share a sync of the disk.
+table Queue | key: Literal          | at_once: Int {
+  quick     | "quick searches"      | 4
+  in_change | "searches in changes" | 8
+  long      | "long searches"       | 1
+}
+
 // Each long search that's waiting is an open request, and the server only has room for so many.
-const queue = slots.Limit { name: "queued searches", max_per_key: 64 }
+const long_queue_room = slots.Limit { name: "queued searches", max_per_key: 64 }
+
+// Gives a change the plan that was made beforehand, or with none, makes a quick one on the spot.
+pub type Planner { made: Plan? }
+
+pub fn Planner.plan(self, state: State, sender: Str, recipient: Str) -> Plan {
+  @made
+    else messaging.quick_plan_for(state, sender, recipient, quick_search_names)
+    else Plan.without_search()
+}
+
+// Plans a message, and has `save` make its change, which returns none if the plan was stale.
+//
+// Messages that are sent at once plan the same path, and would all lose the next one together too.
+// So each later search is made where the others can't overtake it. It has no `planning_time`, since
+// a second wait would tell the sender that they'd had a path and lost it.
+pub fn plan_and_save(
+  sender: Str,
+  recipient: Str,
+  save: fn(Planner) -> Response? fails error.Error,
+) -> Response {
+  if save(Planner { made: first_plan(sender, recipient) }) is some(reply) { return reply }
+  if in_turn(:in_change, () => save(Planner { made: none })) is some(some(reply)) { return reply }
+
+  // The search is too long for a change, so it keeps its turn until the message is saved.
+  while in_long_turn(() => save(Planner { made: long_plan(sender, recipient) })) is some(outcome) {
+    if outcome is some(reply) { return reply }
+  }
+
+  save(Planner { made: Plan.given_up() }) else panic("a plan with no path is never stale")
+}
 
 // A stranger's first message takes `planning_time`, whatever its search finds. The wait comes
 // before the change, since the sender can see when that's made.
-pub fn first_plan(sender: Str, recipient: Str) -> Plan {
+fn first_plan(sender: Str, recipient: Str) -> Plan {
   if not messaging.needs_path(database.state(), sender, recipient) { return Plan.without_search() }
   in_planning_time(() => new_plan(sender, recipient))
 }
@@ -34,12 +76,18 @@ fn in_planning_time<T: Owned>(work: fn() -> T) -> T {
   tasks.all(work, () => Timer.sleep(planning_time)).0
 }
 
-// Plans without the wait, as when a plan has gone stale. A second wait would tell the sender that
-// they'd had a path and lost it.
-pub fn new_plan(sender: Str, recipient: Str) -> Plan {
-  quick = messaging.quick_plan_for(database.state(), sender, recipient, quick_search_names)
-  if quick is some(plan) { return plan }
-  in_turn(() => long_plan(sender, recipient)) else Plan.given_up()
+fn new_plan(sender: Str, recipient: Str) -> Plan {
+  tiny = messaging.quick_plan_for(database.state(), sender, recipient, tiny_search_names)
+  if tiny is some(plan) { return plan }
+
+  quick = in_turn(:quick, () => {
+    // This lets the core's other requests go first, and its other searches join the queue.
+    _ = tasks.sleep(0s)
+    messaging.quick_plan_for(database.state(), sender, recipient, quick_search_names)
+  })
+
+  if quick is some(some(plan)) { return plan }
+  in_long_turn(() => long_plan(sender, recipient)) else Plan.given_up()
 }
 
 // `database.read` won't do, since it fails the request if the server is busy or time runs out.
@@ -58,16 +106,18 @@ fn long_plan(sender: Str, recipient: Str) -> Plan {
 }
 
 // Fake accounts can make their own searches as long as they like, so long ones run one at a time.
+fn in_long_turn<T, E>(work: fn() -> T fails E) -> T? {
+  try slots.try_run(long_queue_room, "", () => in_turn(:long, work))
+}
+
 // Returns none if the turn doesn't come.
-fn in_turn<T>(search: fn() -> T) -> T? {
-  try slots.try_run(queue, "", () => {
-    slots.run_when_free(
-      "long searches",
-      () => if wait_left() > 0s { 1 } else { none },
-      wait_left(),
-      search,
-    )
-  })
+fn in_turn<T, E>(queue: Queue, work: fn() -> T fails E) -> T? {
+  slots.run_when_free(
+    queue.key,
+    () => if wait_left() > 0s { queue.at_once } else { none },
+    wait_left(),
+    work,
+  )
 }
 
 // How much longer this send may wait for a turn. A shutdown cancels it after about 8 seconds.

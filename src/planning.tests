@@ -27,7 +27,7 @@ test "a search that's turned away takes the same time" {
       () => {
         _ = tasks.sleep(1ms)
         began = Clock.monotonic()
-        expect in_planning_time(() => in_turn(() => true)) is none
+        expect in_planning_time(() => in_long_turn(() => true)) is none
         expect Clock.monotonic() - began == 250ms
       },
     )
@@ -39,7 +39,7 @@ fn search_at_once(count: Size, search_time: Duration) -> List<Duration> {
   began = Clock.monotonic()
   ends = tasks.limit_waits(time_limit, () => {
     tasks.map_index(count, _ => {
-      _ = try in_turn(() => tasks.sleep(search_time))
+      _ = try in_long_turn(() => tasks.sleep(search_time))
       some(Clock.monotonic() - began)
     })
   })
@@ -89,7 +89,7 @@ fn main() {
         })
 
         group.write("POST /long-search", (_: SignedIn<Text>) => {
-          _ = in_turn(() => tasks.sleep(25s))
+          _ = in_long_turn(() => tasks.sleep(25s))
         })
       })
     })
@@ -179,6 +179,22 @@ test "a long search finds its path if it gets a turn, and otherwise leaves a req
     admitted = friends_of(log_in("bo"), ["d", "e", "f"]).count(other => gets_through(mal, other))
     expect admitted == if flood == 0 { 2 } else { 3 }
     expect accept_from(cy, "mal").status() == 204 and write_to(mal, "cy").int_at("number") == 2
+  })
+}
+
+test "first messages whose searches are quick or long fill every path that they compete for"
+    with scenarios {
+  set_time_limit(5m)
+  fakes = each(1_000, 3_000)  // With 3,000, a search is long if it has to go round a full path.
+  with_fakes(() => {
+    (hub, star) = (sign_up("hub"), sign_up("star"))
+    for member in [hub, star] { expect member.post("/fakes/{fakes}", "").status() == 204 }
+    for way in friends_of(hub, ["a", "b", "c", "d"]) { befriend(way, star) }
+    senders = List.filled_by(14, at => friends_of(hub, ["sender{at}"])[0])
+
+    statuses = tasks.map(senders, sender => write_to(sender, "star").status())
+    expect statuses.all(status => status == 201)
+    expect folder(star, "inbox").size == 12 and folder(star, "requests").size == 2
   })
 }
 
