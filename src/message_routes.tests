@@ -72,6 +72,18 @@ test "one account can send 600 messages at once" with scenarios {
   })
 }
 
+test "of 601 messages within five seconds, just one is refused" with scenarios {
+  with_server(() => {
+    ann = sign_up("ann")
+    befriend(ann, sign_up("bo"))
+    began = Clock.monotonic()
+    replies = tasks.map_index(601, max_tasks: 20, _ => write_to(ann, "bo"))
+    expect Clock.monotonic() - began < 5s
+    expect replies.filter(reply => reply.status() != 201).map(reply => reply.text_at("error"))
+      == ["too_many"]
+  })
+}
+
 test "a stranger's message is a request until it's accepted" with scenarios {
   with_server(() => {
     (ann, bo) = (sign_up("ann"), sign_up("bo"))
@@ -233,4 +245,10 @@ test "the allowance comes back evenly in 24 hours, and no further" {
 test "however large a crowd is, it can't use up another member's allowance" {
   set_time_limit(120s)
   for member in 0..110_000 { expect rate.spend(allowance, "{member}", 1_000_000) }
+}
+
+test "however large a crowd is, it can't use up another member's 600 messages" {
+  set_time_limit(120s)
+  for fake in 0..104_000 { _ = rate.spend(sending, "fake{fake}", 600) }
+  expect every member in 0..300 { rate.spend(sending, "member{member}", 3) }
 }
