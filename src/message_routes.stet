@@ -101,8 +101,12 @@ const allowance = rate.Rate {
   n: 1_000_000,
   per: 24h,
   burst: 1_000_000,
-  // Past any maximum, members would share counts, and a crowd could use up someone else's.
   max_keys: system.no_limit,
+}
+
+// Past any maximum, members would share counts, and a crowd could use up someone else's.
+spec fn is_own_count(limit: rate.Rate, key: Str, member: Str) -> Bool {
+  key == member and limit.max_keys == system.no_limit
 }
 
 data NewMessage is Json { text: MessageText }
@@ -135,6 +139,10 @@ fn send(caller: SignedIn<Text>, request: Request, name: Str, new: NewMessage) ->
   claim before rate.refund(_, _) {
     any deliver returned response { response.is_repeat }
   }
+
+  // Each limit that it's charged to is counted for its sender alone.
+  claim before rate.enforce(limit, key, _) { is_own_count(limit, key, caller.id) }
+  claim before rate.try_charge(limit, key, _) { is_own_count(limit, key, caller.id) }
 
   claim never uses rate.Rates except [
     rate.enforce,
