@@ -69,6 +69,7 @@
     or the body that I get, even during a flood. Its `sent_at` shows only what the reply's time does.
 18. Nobody can hold a request open to use my token after it has ended, whether to read, to write or
     to use up my limits. It gets 401.
+19. Only my own sends count toward my limits on messages, however many other members are sending.
 
 ## Other rules
 - Friends write to each other without using trust, and an open conversation stays open if the

@@ -168,7 +168,8 @@ A search for a path either has a limit on its length, or runs only when it's giv
 ### That every message is charged to its sender
 A message is only saved once its sender's allowance has been charged for all of its bytes. That's
 done once, and is only given back if the request turns out to be a retry of one that was saved
-(src/message_routes.stet). The allowance's size and refill are only tested.
+(src/message_routes.stet). Both that and the 600 an hour are charged under the sender's own id, to
+limits that keep a count for any number of members. Their sizes and refill are only tested.
 
 ### That nobody reads another's conversation
 - A folder has only the member's own conversations, latest first, and a page of it shows nothing

@@ -94,7 +94,13 @@ fn list_messages(caller: SignedIn<Text>, request: Request, name: Str, wanted: Wa
 }
 
 // These two only limit how fast one account can fill the disk. It's trust that holds back spam.
-const sending = rate.Rate { name: "messages", n: 600, per: 1h, burst: 600 }
+const sending = rate.Rate {
+  name: "messages",
+  n: 600,
+  per: 1h,
+  burst: 600,
+  max_keys: system.no_limit,
+}
 
 const allowance = rate.Rate {
   name: "message bytes",
