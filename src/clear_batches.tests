@@ -84,3 +84,13 @@ test "clears that race with each other, an acceptance and a new request count ea
     expect counted == declined.size or counted == declined.size + 1
   })
 }
+
+test "a clear and the retries that overlap it all give the whole count" with scenarios {
+  scenarios.run(main, () => {
+    ann = sign_up("ann")
+    crowd = crowd_of("fake", 12)
+    counts = tasks.map_index(2, _ => clear_once(ann, "first").int_at("cleared"))
+    expect counts == [12, 12] and clear_once(ann, "first").int_at("cleared") == 12
+    expect folder(ann, "declined").sorted() == crowd.sorted()
+  })
+}
