@@ -3,7 +3,7 @@ import tasks
 import server/http { Request, Response, SignedIn }
 import server/saved_state
 import server/saved_state_disk
-import server/scenarios { Reply, TestClient, power_loss, start }
+import server/scenarios { Reply, TestClient, power_loss, set_disk_fault, start }
 import server/verbs { Verbs }
 import ./message_routes
 import ./scenes { accept_from, folder, sign_up, write_to }
@@ -92,5 +92,44 @@ test "a clear and the retries that overlap it all give the whole count" with sce
     counts = tasks.map_index(2, _ => clear_once(ann, "first").int_at("cleared"))
     expect counts == [12, 12] and clear_once(ann, "first").int_at("cleared") == 12
     expect folder(ann, "declined").sorted() == crowd.sorted()
+  })
+}
+
+type ClearKey = no_key | one | other
+type Delay = Int where 0 <= it <= 6
+type CrowdSize = Int where 0 <= it <= 12
+
+// A sync takes 10 ms, so a clear can begin during any batch of another.
+test "however clears overlap, those under one key agree, and every move is counted once" (
+  size: CrowdSize,
+  clears: [(ClearKey, Delay); 4],
+) with scenarios {
+  set_time_limit(5m)
+  scenarios.run(main, () => {
+    ann = sign_up("ann")
+    crowd = crowd_of("fake", size)
+    set_disk_fault(:slow(10ms))
+    counts = tasks.map(clears, ((key, delay)) => {
+      _ = tasks.sleep(10ms * delay)
+      reply = if key is :no_key {
+        ann.post("/clear-in-twos", "")
+      } else {
+        clear_once(ann, key.name)
+      }
+
+      reply.int_at("cleared")
+    })
+
+    var total = 0, first_counts = Map<ClearKey, Int>()
+    for at, (key, _) in clears {
+      if key is :no_key or not first_counts.has(key) {
+        total += counts[at]
+        first_counts[key] = counts[at]
+      }
+
+      expect counts[at] == first_counts[key]
+    }
+
+    expect total == size and folder(ann, "declined").sorted() == crowd.sorted()
   })
 }
