@@ -94,7 +94,8 @@
 - A clear moves 5,000 requests at a time, until the folder is empty. So a larger one also takes what
   arrives while it runs. If it's cut short, what it had moved stays moved, and the next call doesn't
   count that.
-- A retry of a saved clear under its idempotency key gets its first reply, and moves nothing more.
+- A member's clears run one at a time. So a retry under a clear's idempotency key, even one that
+  overlaps it, gets its first reply, and moves nothing more.
 - Declining an open conversation, or one's own first message, gets 409 `nothing_to_decline`.
 - `blocked_by_you` comes ahead of every other 409, but not of a 404. So accepting or declining
   someone whom I block gets 404 if we have no conversation.

@@ -231,10 +231,9 @@ Those proofs stop in four places:
   ```
 - That first messages which are sent at once fill every path, and don't hold up other members. The
   gate sends 125 in a scene. slow/at_once.stet, which is run as above, sends 1,600.
-- That a clear's count is right, that a retry moves nothing more, and that it outlasts a crash. The
-  gate clears 500 requests, and tries crashes and races with batches of two. slow/clear.stet, which
-  is run as above, clears over 5,000 on the built server. The count of one that large is too low if
-  its retry overlaps it (bug 3 in REVIEWS.md).
+- That a clear's count is right even if others overlap it, that a retry moves nothing more, and that
+  it outlasts a crash. The gate clears 500 requests, and tries crashes and races with batches of
+  two. slow/clear.stet, which is run as above, clears over 5,000 on the built server.
 - That an unanswered message keeps its units and its place in the inbox for 90 days, and that the
   job which ends them runs on time.
 - Which 409 a refusal gets, and that `incoming` leaves out just the blocked members' requests.

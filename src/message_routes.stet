@@ -7,6 +7,7 @@ import server/jobs
 import server/rate
 import server/rules
 import server/saved_state { Tx }
+import server/slots
 import server/verbs { Verbs }
 import ./accounts { id_of, moderator_role, name_of, read_as }
 import ./conversations { Conversations, Folder, MessageText }
@@ -22,11 +23,11 @@ pub fn add_routes(edit router: http.Router<Text>) {
   router.write("POST /conversations/:name/decline", decline)
   router.write("PUT /conversations/:name/report", report)
   router.write("DELETE /conversations/:name/report", withdraw_report)
-  router.write("POST /requests/clear", clear_requests)
 
-  // With a time limit of its own, a send that's waiting doesn't take up a quick request's slot.
+  // With a time limit of their own, these don't take up a quick request's slot while they wait.
   router.with(http.Options { time_limit: planning.time_limit }, group => {
     group.write("POST /conversations/:name/messages", send)
+    group.write("POST /requests/clear", clear_requests)
   })
 
   router.background(() => {
@@ -235,9 +236,22 @@ fn clear_requests(caller: SignedIn<Text>, request: Request) -> Response {
   clear_in_batches(caller, request, clearing_batch)
 }
 
+// A member's clears run one at a time, or a retry could take some of its own clear's batches, and
+// neither would count them all.
+pub fn clear_in_batches(caller: SignedIn<Text>, request: Request, batch: Size) -> Response {
+  require batch > 0
+
+  slots.run_when_free(
+    "clear {caller.id}",
+    () => 1,
+    forever,
+    () => run_batches(caller, request, batch),
+  ) else fail error.unavailable()
+}
+
 // The last batch is the request's one write. That's tried before each of the others, so that a
 // repeat of a clear that was saved gets its first reply, and moves nothing.
-pub fn clear_in_batches(caller: SignedIn<Text>, request: Request, batch: Size) -> Response {
+fn run_batches(caller: SignedIn<Text>, request: Request, batch: Size) -> Response {
   require batch > 0
 
   var earlier = 0
