@@ -1,10 +1,9 @@
 # Notes
 
 ## Open questions about the spec
-- **May a short search ever be given up?** The ticket says that one still finds its path in a flood,
-  and that no search may change a status. If thousands of short searches are queued at once, both
-  can't hold within a send's 30 seconds without holding up other members. So one that has no turn
-  after 20 seconds is given up like a long one, and its message gets 201 and waits in requests.
+- **Is `sent_at` part of the body that a path mustn't change?** It's when the message was saved, so
+  it's later if a search queued. I took that for what a request's time can show, which the owner
+  accepts. Hiding it would give a message a time from before it was in anyone's folder.
 
 ### Settled by the owner
 1. **A message that nobody answers keeps its units for 90 days from sending,** exactly as long as a
@@ -66,7 +65,7 @@
     that I cleared.
 16. Once I have the reply to a clear, all that it counted has left my requests, even after a crash.
 17. Whether my first message has a path, which one, and whether it has room never change the status
-    or the body that I get, even during a flood. Its `sent_at` shows only what the reply's time does.
+    or the body that I get, even during a flood. Only its `sent_at` can differ, as its time does.
 18. Nobody can hold a request open to use my token after it has ended, whether to read, to write or
     to use up my limits. It gets 401.
 19. Only my own sends count toward my limits on messages, however many other members are sending.
@@ -78,8 +77,8 @@
 - A first message that's still unanswered after 90 days moves from the inbox to requests, where it
   can still be accepted.
 - A stranger's first message takes a quarter of a second to send, so that its search can't be timed.
-- A search that's still waiting for its turn at a shutdown gives up 3 seconds after its message came,
-  and the message goes to requests.
+- At a shutdown, a search of any length that has no turn 3 seconds after its message came is given
+  up, so that the message still gets 201. It waits in requests.
 - A sender finds their first message in `sent` until it's open. A second one gets 409 `declined` if
   it was declined, and otherwise 409 `not_accepted`.
 - If a waiting sender and their recipient become friends, the sender can write again. The first

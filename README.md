@@ -80,16 +80,14 @@ order can tell fakes from real members. So when someone complains, look them up 
 A first message is never refused because of its search for a path. A search is *long* if it reads
 more than 10,000 names from lists of friends, and long ones run one at a time. One is given up if it
 finds 64 of them running or queued, has no turn within 20 seconds, hasn't ended after 24, or needs
-over 240 MiB. Its message then gets the usual 201, and waits in requests. It holds no units, and adds
-nothing to the moderators' counts.
+over 240 MiB. Its message then gets the usual 201, and waits in requests. It holds no units, and
+adds nothing to the moderators' counts. So during a flood, an honest message may land there though
+it had a path, and a crowd nearby can make its search long.
 
-So during a flood, an honest message may land in requests though it had a path, and a crowd nearby
-can make its search long. A short search still finds its path.
-
-Messages that are sent at once may plan the same path. Those that lose it search again, in turn, so
-they fill every path that has room. Short searches of over 1,000 names also take turns, so that other
-requests can go first. Neither of those queues has a limit on its length, and a search only leaves
-one for requests after 20 seconds, which takes thousands of searches at once or a failing disk.
+A short search still finds its path. It takes a turn too if it reads over 1,000 names, or if another
+message took its path meanwhile, but those queues have room for all, and it waits for up to nine
+minutes. So messages that are sent at once fill every path that has room, while other requests go
+first. Have a proxy wait that long for a send, or its own timeout could show that a search queued.
 
 ### Watching the disk
 Each member can send 600 messages an hour, and has an allowance of 1,000,000 bytes of text in UTF-8,
@@ -153,7 +151,7 @@ input, rate limits, a busy or full server, and moderators, who can't send or ans
 - A message is refused only if it's to its own sender, they have the conversation reported or the
   other member blocked, or it's a stranger's second.
 - A first message is admitted if the path that was found still has room. Finding the path is only
-  tested. One for which no path was found is saved too.
+  tested. It's saved if none was found, or the search was given up.
 - A recipient can always accept or answer, or decline a message that isn't open, unless they have it
   reported or its sender blocked. Each friendship that it held a unit on then has one to spare, as
   it does when the server ends the message's 90 days.
@@ -163,7 +161,8 @@ input, rate limits, a busy or full server, and moderators, who can't send or ans
 
 ### That long searches wait their turn
 A search for a path either has a limit on its length, or runs only when it's given a turn
-(src/main.stet). That the limit is short, and that turns come one at a time, is only tested.
+(src/main.stet). That the limit is short, and that long ones' turns come one at a time, is only
+tested.
 
 ### That every message is charged to its sender
 A message is only saved once its sender's allowance has been charged for all of its bytes. That's
@@ -204,7 +203,8 @@ Those proofs stop in four places:
   went through. Moderators see counts.
 - **They don't cover running out of time or memory.** It's proved that once a message has been
   charged, only the change that would save it can refuse it (src/message_routes.stet). That its
-  search gives up in time for that change is only tested.
+  search gives up in time for that change, and that a stale plan is always made again, is only
+  tested.
 - **They don't cover what a route adds,** such as its rate limits and a clear's count. package.stet
   keeps paths and reports from every route but moderation's, and none may look up a block directly.
   A new kind of write needs a case in src/privacy.stet.

@@ -2,6 +2,7 @@
 import error
 import json { Json }
 import system
+import tasks
 import server/http { Request, Response, SignedIn }
 import server/jobs
 import server/rate
@@ -25,8 +26,8 @@ pub fn add_routes(edit router: http.Router<Text>) {
   router.write("DELETE /conversations/:name/report", withdraw_report)
 
   // With a time limit of their own, these don't take up a quick request's slot while they wait.
-  router.with(http.Options { time_limit: planning.time_limit }, group => {
-    group.write("POST /conversations/:name/messages", send)
+  router.with(planning.limits, group => group.write("POST /conversations/:name/messages", send))
+  router.with(http.Options { time_limit: 30s }, group => {
     group.write("POST /requests/clear", clear_requests)
   })
 
@@ -198,12 +199,14 @@ fn deliver(
   }
 
   planning.plan_and_save(caller.id, recipient, planner => {
-    database.write(request, caller, (state, tx) => {
-      plan = planner.plan(state, caller.id, recipient)
-      reply_to_send(edit state, tx, recipient, text, plan) catch StalePlan {} {
-        tx.rollback()  // This lets the request write again.
-        fail error.conflict(code: stale_plan)
-      }
+    tasks.limit_waits(saving_time, () => {
+      database.write(request, caller, (state, tx) => {
+        plan = planner.plan(state, caller.id, recipient)
+        reply_to_send(edit state, tx, recipient, text, plan) catch StalePlan {} {
+          tx.rollback()  // This lets the request write again.
+          fail error.conflict(code: stale_plan)
+        }
+      })
     }) catch e {
       if e.client_code() != stale_plan { fail e }
       return none
@@ -212,6 +215,9 @@ fn deliver(
 }
 
 const stale_plan = "stale_plan"
+
+// The change has as long as any other route's, however long its search took.
+const saving_time = 30s
 
 fn accept(caller: SignedIn<Text>, request: Request, name: Str) -> Response {
   database.write(request, caller, (state, tx) => {

@@ -1,5 +1,7 @@
 import tasks
-import server/scenarios { TestClient, day, kill, move_clock, set_disk_fault, start, wait }
+import server/scenarios {
+  TestClient, day, kill, move_clock, send_sigterm, set_disk_fault, start, wait,
+}
 import ./scenes {
   Circle, Town, used_up_town, accept_from, befriend, circle, counts_for_ann_and_bo, field_in,
   folder, folders_with, friends_of, gets_through, is_conflict, line_of, log_in, report, sign_up,
@@ -135,22 +137,33 @@ test "first messages that compete for paths fill them all, and hold up nobody el
   })
 }
 
-test "competing first messages that run out of time for a turn are still saved" with scenarios {
+test "a short search keeps its place in a slow queue, and only a shutdown leaves it a request"
+    with scenarios {
   set_time_limit(5m)
+  is_stopped = each(false, true)
   with_server(() => {
     messages = competing_messages("one recipient", 125)
-    set_disk_fault(:slow(2s))
-    statuses = tasks.map(messages, ((sender, _)) => write_to(sender, "far").status())
+    set_disk_fault(:slow(if is_stopped { 1s } else { 3s }))
+    (statuses, _) = tasks.all(
+      () => tasks.map(messages, ((sender, _)) => write_to(sender, "far").status()),
+      () => if is_stopped {
+        _ = tasks.sleep(200ms)
+        send_sigterm()
+      },
+    )
+
     expect statuses.all(status => status == 201)
-
     set_disk_fault(:ok)
-    far = log_in("far")
-    [inbox, requests] = ["inbox", "requests"].map(name => {
-      far.get("/conversations?folder={name}&limit=200").int_at("conversations.size")
-    }) else panic("there are two")
+    if is_stopped { start([]) }
 
-    expect inbox + requests == 125 and inbox < 120
+    far = log_in("far")
+    (inbox, requests) = (folder_size(far, "inbox"), folder_size(far, "requests"))
+    expect inbox + requests == 125 and if is_stopped { inbox < 120 } else { inbox == 120 }
   })
+}
+
+fn folder_size(member: TestClient, name: Str) -> Int {
+  member.get("/conversations?folder={name}&limit=200").int_at("conversations.size")
 }
 
 fn is_in_inbox(member: TestClient, name: Str) -> Bool {

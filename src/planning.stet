@@ -7,8 +7,11 @@ import server/slots
 import ./messaging { Plan }
 import ./state { State, database }
 
-// How long a send may take in all. Its searches give up in time to leave some for saving it.
-pub const time_limit = 30s
+// A send's searches give up in time to leave enough of this for saving it.
+const time_limit = 10m
+
+// For the route that sends. A request may use 40 times its `cpu` in all, which outlasts any search.
+pub const limits = http.Options { time_limit, cpu: 1s }
 
 // Far longer than a search usually takes.
 const planning_time = 250ms
@@ -24,10 +27,10 @@ const long_search_limits = tasks.Limits { memory: 240 << 20 }
 
 // The searches that take turns. Other writers wait for those that are made in a change, and it
 // takes several of those at once to share a sync of the disk.
-table Queue | key: Literal          | at_once: Int {
-  quick     | "quick searches"      | 4
-  in_change | "searches in changes" | 8
-  long      | "long searches"       | 1
+table Queue | key: Literal          | at_once: Int | max_wait: Duration {
+  quick     | "quick searches"      | 4            | 9m
+  in_change | "searches in changes" | 8            | 9m
+  long      | "long searches"       | 1            | 20s
 }
 
 // Each long search that's waiting is an open request, and the server only has room for so many.
@@ -92,7 +95,7 @@ fn new_plan(sender: Str, recipient: Str) -> Plan {
 
 // `database.read` won't do, since it fails the request if the server is busy or time runs out.
 fn long_plan(sender: Str, recipient: Str) -> Plan {
-  (state, time) = (database.state(), wait_left() + 4s)
+  (state, time) = (database.state(), Queue.long.wait_left() + 4s)
   tasks.limit_waits(time, () => {
     tasks.isolated_yielding(
       long_search_limits,
@@ -114,14 +117,14 @@ fn in_long_turn<T, E>(work: fn() -> T fails E) -> T? {
 fn in_turn<T, E>(queue: Queue, work: fn() -> T fails E) -> T? {
   slots.run_when_free(
     queue.key,
-    () => if wait_left() > 0s { queue.at_once } else { none },
-    wait_left(),
+    () => if queue.wait_left() > 0s { queue.at_once } else { none },
+    queue.wait_left(),
     work,
   )
 }
 
 // How much longer this send may wait for a turn. A shutdown cancels it after about 8 seconds.
-fn wait_left() -> Duration {
-  max_wait = if http.is_draining() { 3s } else { 20s }
+fn Queue.wait_left(self) -> Duration {
+  max_wait = if http.is_draining() { 3s } else { @max_wait }
   max_wait - (time_limit - tasks.deadline_left())
 }
