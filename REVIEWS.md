@@ -1,4 +1,6 @@
 # Reviews
+Bugs 1 to 4 have since been fixed, and so has the read with a token that has ended. The owner has
+left the other points as they are.
 
 ## 2027-01-09, of commit 3cfafdb
 Three bugs, each seen on the built server. No message was lost, nobody read or changed what wasn't
