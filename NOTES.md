@@ -1,86 +1,67 @@
 # Notes
 
-## Open questions about the spec
-- **Is `sent_at` part of the body that a path mustn't change?** It's when the message was saved, so
-  it's later if a search queued. I took that for what a request's time can show, which the owner
-  accepts. Hiding it would give a message a time from before it was in anyone's folder.
-
-### Settled by the owner
-1. **A message that nobody answers keeps its units for 90 days from sending,** exactly as long as a
-   reported one. If silence freed them sooner, a sender could write to a second account of their
-   own, see that the units were still tied up, and so learn of the report. The price: someone who
-   never reads their inbox ties up their friends' trust for 90 days, and a late report doesn't start
-   the 90 days again.
-2. **"A few units" is three** for each friendship, shared by both directions.
-3. **A request never moves to the inbox when trust comes free.** It waits for its recipient.
-   Otherwise a queue of fake accounts would take every unit as soon as it was freed.
-4. **A sender with several accounts may work out part of a path,** as README.md says. That can't be
-   hidden while recipients see their folders and units are counted exactly.
-5. **Neither an account nor a message can be deleted.** Whoever adds that has to leave a deleted
-   sender's reservations in place, or fake accounts could be recycled.
-6. **A path has at most 32 friendships,** and a message from farther away waits in requests. With no
-   limit, a line of fake accounts can make each message hold up everyone else's.
-7. **A fixed wait is enough to hide a search's time.** README.md says what a reply's time can still
-   show. To hide it all, a job would have to place each message after the reply, and a flood could
-   then delay everyone's first messages.
-8. **A member can end all of their sessions without a password,** by `POST /logout-all`. Otherwise a
-   thief with a token could keep guessing the old password, and so hold up its owner's change.
-9. **I may still turn down a friend request from someone whom I block.** They see it go, but that
-   doesn't show the block, since anyone can turn a request down.
-10. **A clear is silent.** `is_declined` stays false for both of us, and the sender's second message
-    still gets 409 `not_accepted`. A clear only takes what's in `requests`, so a sender who saw it
-    would learn their folder, and with a second account, of a report or a block.
-11. **A first message whose long search gets no turn waits in requests,** even an honest one.
-    Refusing it would show the sender how long their search was.
-
 ## Rules that must always hold
-1. None of my friendships ever carries more reservations than its capacity.
+1. None of my friendships ever carries more than three reservations, in both directions together.
 2. A stranger's unanswered message is in my inbox only while it holds a unit on every friendship
    of a path from them to me. So more accounts behind the same friendships get no more through.
 3. My acceptance, answer or decline frees those units, once. Nothing else frees them early, and
    nothing does while I have it reported or its sender blocked. Ending a friendship doesn't. No unit
    stays tied up without a reservation.
-4. A stranger gets one message to me until I accept it. Whoever began a conversation stays its
+4. One message reserves, or is counted as held back by, at most 32 friendships. With no limit, a
+   line of fake accounts could make each message hold up everyone else's.
+5. A stranger gets one message to me until I accept it. Whoever began a conversation stays its
    starter, so they can never accept or decline it themselves.
-5. A sender is never told the path, the folder, or that I reported them. Only a new message moves
-   the count or the time that they see.
-6. Nobody becomes my friend unless we both ask.
-7. Only the two of us can read our conversation, and nobody can write in my name.
-8. An open conversation stays open, and a declined one stays declined until it's opened. A cleared
+6. An open conversation stays open, and a declined one stays declined until it's opened. A cleared
    one stays cleared until it's declined or opened. A request, or a cleared or declined message,
-   only reaches my inbox once it's open.
-9. One message reserves, or is counted as held back by, at most 32 friendships.
-10. Once I change my password, or a moderator is removed, no earlier token or password works, even
-    after a crash. A removed moderator never comes back, even as an ordinary member.
-11. Whether my message fits my allowance depends only on what I sent and when, so it tells me
-    nothing of a path, a report or a block.
-12. Someone whom I block can't tell it from my ending our friendship or my request, and then staying
+   only reaches my inbox once it's open. If a request moved there when trust came free, a queue of
+   fake accounts would take every unit as soon as it was freed.
+7. A sender is never told their message's path, its folder, or that I reported it. Whether there's a
+   path, which one, and whether it has room never change the status or the body that they get, even
+   during a flood. So a search that gets no turn leaves a request, since a refusal would show how
+   long it was. Only `sent_at` can differ, as the reply's time does. Only a new message moves the
+   count or the time that they see.
+8. Nobody becomes my friend unless we both ask.
+9. Only the two of us can read our conversation, and nobody can write in my name.
+10. Once I change my password or log out everywhere, or a moderator is removed, no earlier token
+    works, even after a crash, and nor does a replaced password or a removed moderator's. A request
+    that's held open until its token has ended gets 401, and can't read, write or use up my limits.
+    A removed moderator never comes back, even as an ordinary member.
+11. Wrong guesses at my password never hold up my logging out everywhere. That's why it needs no
+    password: a thief with a token could keep guessing, and so hold up my change of password.
+12. Whether my message fits my limits depends only on what I sent and when, however many other
+    members are sending. So it tells me nothing of a path, a report or a block.
+13. Someone whom I block can't tell it from my ending our friendship or my request, and then staying
     silent, even with a second account. Moderators never see a block.
-13. While I block someone, we aren't friends, I have no request out to them, and I can't write to
+14. While I block someone, we aren't friends, I have no request out to them, and I can't write to
     them, accept or decline. Our conversation is only in my `blocked`, and their request isn't in my
     `incoming`. Only I make or lift my blocks.
-14. Once I log out everywhere, no earlier token works, even after a crash. Wrong guesses at my
-    password never hold that up.
-15. Clearing moves only what was in my own requests, and no message is lost. Nobody else can tell
-    that I cleared.
-16. Once I have the reply to a clear, all that it counted has left my requests, even after a crash.
-17. Whether my first message has a path, which one, and whether it has room never change the status
-    or the body that I get, even during a flood. Only its `sent_at` can differ, as its time does.
-18. Nobody can hold a request open to use my token after it has ended, whether to read, to write or
-    to use up my limits. It gets 401.
-19. Only my own sends count toward my limits on messages, however many other members are sending.
+15. Clearing moves only what was in my own requests, and no message is lost. Once I have the reply,
+    all that it counted has left my requests, even after a crash.
+16. Nobody else can tell that I cleared. A clear only takes what's in `requests`, so a sender who
+    saw it would learn their folder, and with a second account, of a report or a block.
 
 ## Other rules
 - Friends write to each other without using trust, and an open conversation stays open if the
   friendship ends.
 - The shortest path that has room is used.
+- An ignored message keeps its units for 90 days from sending, exactly as long as a reported one,
+  and a late report doesn't start them again. If silence freed them sooner, a sender could write to
+  a second account of their own, see that the units were still tied up, and so learn of the report.
 - A first message that's still unanswered after 90 days moves from the inbox to requests, where it
   can still be accepted.
 - A stranger's first message takes a quarter of a second to send, so that its search can't be timed.
+  That fixed wait is enough. To hide every search, a job would have to place each message after the
+  reply, and a flood could then delay everyone's first messages.
+- `sent_at` is when the message was saved, even if its search queued. An earlier one would give a
+  message a time from before it was in anyone's folder.
+- A sender with several accounts may work out part of a path. That can't be hidden while recipients
+  see their folders and units are counted exactly.
+- Neither an account nor a message can be deleted. Whoever adds that has to leave a deleted sender's
+  reservations in place, or fake accounts could be recycled.
 - At a shutdown, a search of any length that has no turn 3 seconds after its message came is given
   up, so that the message still gets 201. It waits in requests.
 - A sender finds their first message in `sent` until it's open. A second one gets 409 `declined` if
-  it was declined, and otherwise 409 `not_accepted`.
+  it was declined, and otherwise 409 `not_accepted`, even if it was cleared.
 - If a waiting sender and their recipient become friends, the sender can write again. The first
   message's units stay reserved until the recipient accepts or answers, or the 90 days end. Becoming
   friends doesn't open a conversation by itself, so until someone writes, it can still be declined.
@@ -100,6 +81,8 @@
   someone whom I block gets 404 if we have no conversation.
 - A block doesn't touch my own first message to that member. They can still accept, answer or
   decline it, which frees its units.
+- I may still turn down a friend request from someone whom I block. They see it go, but that doesn't
+  show the block, since anyone can turn a request down.
 - A request that a block hides still counts toward its sender's 1,000.
 - Either member can report an open conversation. That ties up no more units.
 - When no path has room, each full friendship on the shortest path is counted as having held the

@@ -5,7 +5,7 @@ between them, and goes to their inbox. If no path has room, it waits in their re
 answering or declining it frees the units. A report, or silence, leaves them tied up for 90 days
 from sending.
 
-NOTES.md has the questions about the spec, and the finer rules.
+NOTES.md has the rules that must always hold, and the finer ones.
 
 ## Running it
 ```sh
