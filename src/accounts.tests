@@ -1,7 +1,8 @@
 import json
 import tasks
 import server/scenarios {
-  Reply, TestClient, anonymous, as_user, power_loss, run_command, send_sigterm, start, wait,
+  Reply, TestClient, anonymous, as_user, day, move_clock, power_loss, run_command, send_sigterm,
+  start, wait,
 }
 import ./scenes {
   change_password, folder, friends_of, gets_through, sign_up, with_server, write_to,
@@ -13,6 +14,22 @@ test "a member can log out and in again" with scenarios {
     expect ann.post("/logout", "").status() == 204
     expect ann.put("/friends/bo", "").status() == 401
     expect scenes.log_in("ann").put("/friends/bo", "").status() == 404
+  })
+}
+
+test "a token ends 30 days after its login, even if it's used every day" with scenarios {
+  with_server(() => {
+    ann = sign_up("ann")
+    for _ in 0..29 {
+      move_clock(day)
+      expect ann.get("/friends").status() == 200
+    }
+
+    move_clock(day - 1m)
+    expect ann.get("/friends").status() == 200
+    move_clock(2m)
+    expect ann.get("/friends").status() == 401
+    expect scenes.log_in("ann").get("/friends").status() == 200
   })
 }
 
@@ -51,6 +68,16 @@ test "a new password ends the old one and every earlier token, for good" with sc
       expect post_login("/login", name, "{name} password").status() == 401
       expect post_login("/login", name, "a new secret").status() == 200
     }
+  })
+}
+
+test "a retry of a saved change of password gets 401, and the new password logs in" with scenarios {
+  with_server(() => {
+    retrying = sign_up("ann").with_header("idempotency-key", "once")
+    expect change_password(retrying, "ann password", "a new secret").status() == 200
+    expect change_password(retrying, "ann password", "a new secret").status() == 401
+    expect post_login("/login", "ann", "ann password").status() == 401
+    expect post_login("/login", "ann", "a new secret").status() == 200
   })
 }
 

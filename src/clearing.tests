@@ -78,6 +78,19 @@ test "a later request stays, even after a restart or a retry of the clear" with 
   })
 }
 
+test "two members can clear under the same idempotency key" with scenarios {
+  with_server(() => {
+    (ann, bo, cy, di) = (sign_up("ann"), sign_up("bo"), sign_up("cy"), sign_up("di"))
+    for (sender, name) in [(cy, "ann"), (di, "ann"), (cy, "bo")] {
+      expect write_to(sender, name).status() == 201
+    }
+
+    expect count_cleared(ann.with_header("idempotency-key", "sweep")) == 2
+    expect count_cleared(bo.with_header("idempotency-key", "sweep")) == 1
+    expect folder(bo, "declined") == ["cy"]
+  })
+}
+
 test "a cleared message can still be accepted, answered, reported, blocked or declined"
     with scenarios {
   with_server(() => {

@@ -1,8 +1,8 @@
 import tasks
 import server/scenarios { TestClient, wait }
 import ./scenes {
-  accept_from, befriend, folder, friends_of, gets_through, log_in, sign_up, used_up_town,
-  with_server, write_to,
+  accept_from, befriend, folder, friends_of, gets_through, is_conflict, log_in, names_on, sign_up,
+  used_up_town, with_server, write_to,
 }
 
 test "friends write freely, and read their messages newest first" with scenarios {
@@ -84,6 +84,24 @@ test "of 601 messages within five seconds, just one is refused" with scenarios {
   })
 }
 
+test "each retry of a message is one of the hour's 600" with scenarios {
+  with_server(() => {
+    (ann, bo) = (sign_up("ann"), sign_up("bo"))
+    befriend(ann, bo)
+    retrying = ann.with_header("idempotency-key", "once")
+    began = Clock.monotonic()
+    for _ in 0..600 {
+      sent = write_to(retrying, "bo", "hi")
+      expect sent.status() == 201 and sent.int_at("number") == 1
+    }
+
+    refused = write_to(retrying, "bo", "hi")
+    expect refused.status() == 429 and refused.text_at("error") == "too_many"
+    expect Clock.monotonic() - began < 5s
+    expect bo.get("/conversations/ann/messages").int_at("messages.size") == 1
+  })
+}
+
 test "a stranger's message is a request until it's accepted" with scenarios {
   with_server(() => {
     (ann, bo) = (sign_up("ann"), sign_up("bo"))
@@ -121,6 +139,24 @@ test "a folder has the latest message first, a page at a time" with scenarios {
   })
 }
 
+test "paging skips a conversation that gets a new message meanwhile" with scenarios {
+  with_server(() => {
+    ann = sign_up("ann")
+    friends = friends_of(ann, ["bo", "cy", "di", "ed"])
+    for friend in friends {
+      expect write_to(friend, "ann").status() == 201
+      wait(1s)
+    }
+
+    first = ann.get("/conversations?limit=2")
+    expect names_on(first) == ["ed", "di"]
+    expect write_to(friends[0], "ann").status() == 201
+    second = ann.get("/conversations?limit=2&from={first.text_at("next")}")
+    expect names_on(second) == ["cy"] and second.json_at("next") == "null"
+    expect names_on(ann.get("/conversations?limit=2")) == ["bo", "ed"]
+  })
+}
+
 const longest: Text = "😀".repeat(4_000)
 
 // Leaves about 8,000 bytes of the sender's allowance, which is half of the longest message.
@@ -143,6 +179,22 @@ test "a message that doesn't fit its sender's allowance is refused, and uses non
 
     // The missing 8,000 bytes take 691 seconds to come back, and a few of those have passed.
     expect refused.header("retry-after").to_int() is some(seconds) and 685 <= seconds <= 692
+  })
+}
+
+test "a message that fits and is then refused still uses the allowance" with scenarios {
+  with_server(() => {
+    (ann, bo, _) = (sign_up("ann"), sign_up("bo"), sign_up("cy"))
+    befriend(ann, bo)
+    expect write_to(ann, "cy", "hi").status() == 201
+    for _ in 0..62 {
+      expect is_conflict(write_to(ann, "cy", longest), "not_accepted")
+    }
+
+    refused = write_to(ann, "bo", longest)
+    expect refused.status() == 429 and refused.text_at("error") == "too_many"
+    sent = write_to(ann, "bo", "hi")
+    expect sent.status() == 201 and sent.int_at("number") == 1
   })
 }
 

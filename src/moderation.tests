@@ -1,7 +1,7 @@
 import server/scenarios { Reply, TestClient, anonymous, day, move_clock, wait }
 import ./scenes {
-  accept_from, befriend, friends_of, gets_through, line_of, log_in, report, sign_up, used_up_town,
-  with_server, write_to,
+  accept_from, befriend, folder, friends_of, gets_through, is_conflict, line_of, log_in, report,
+  sign_up, used_up_town, with_server, write_to,
 }
 
 const shortages_path = "/moderation/shortages"
@@ -84,6 +84,22 @@ test "only moderators see shortages, and they can't send messages" with scenario
     expect ann.get(shortages_path).status() == 403
     expect anonymous().get(shortages_path).status() == 401
     expect write_to(log_in("moderator"), "ann").status() == 403
+  })
+}
+
+test "a moderator can accept a first message, and still can't answer it" with scenarios {
+  with_server(() => {
+    (ann, moderator) = (sign_up("ann"), log_in("moderator"))
+    expect write_to(ann, "moderator").status() == 201 and folder(moderator, "requests") == ["ann"]
+    before = write_to(moderator, "ann")
+    expect is_conflict(write_to(ann, "moderator"), "not_accepted")
+
+    expect accept_from(moderator, "ann").status() == 204
+    second = write_to(ann, "moderator")
+    expect second.status() == 201 and second.int_at("number") == 2
+    for answer in [before, write_to(moderator, "ann")] {
+      expect answer.status() == 403 and answer.text_at("error") == "moderator"
+    }
   })
 }
 

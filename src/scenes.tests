@@ -74,10 +74,14 @@ pub fn block(blocker: TestClient, name: Str) -> Reply { blocker.put("/blocks/{na
 
 pub fn unblock(blocker: TestClient, name: Str) -> Reply { blocker.delete("/blocks/{name}") }
 
+// Returns whom the conversations on one page of a folder are with.
+pub fn names_on(page: Reply) -> List<Text> {
+  List.filled_by(page.int_at("conversations.size"), at => page.text_at("conversations.{at}.name"))
+}
+
 // Returns whom the conversations in one of the client's folders are with.
 pub fn folder(client: TestClient, name: Str) -> List<Text> {
-  reply = client.get("/conversations?folder={name}")
-  List.filled_by(reply.int_at("conversations.size"), at => reply.text_at("conversations.{at}.name"))
+  names_on(client.get("/conversations?folder={name}"))
 }
 
 // Returns the names of the client's folders that list their conversation with `name`.
