@@ -17,7 +17,7 @@ limits src/main.stet
   only src/blocking, src/friends, src/state may use src/blocks.Blocks.has, src/blocks.Blocks.all_changed
   only src/state may use src/conversations.Conversations.is_in_blocked
   // A search's time would show its path, so src/planning.stet runs every one.
-  only src/planning may use src/messaging.plan_for, src/messaging.quick_plan_for
+  only src/planning may use src/messaging.plan_for, src/messaging.limited_plan_for
   // A route reads through accounts.read_as, which refuses a token that has ended meanwhile.
   only src/accounts, src/planning may use saved_state.Database.state, saved_state.Database.read
   // A removed moderator stays shut out, with their role and their name.

@@ -198,10 +198,10 @@ fn deliver(
     any saved_state.Database<State>.write failed reason { identical(reason, refusal) }
   }
 
-  planning.plan_and_save(caller.id, recipient, planner => {
+  planning.plan_and_save(caller.id, recipient, source => {
     tasks.limit_waits(saving_time, () => {
       database.write(request, caller, (state, tx) => {
-        plan = planner.plan(state, caller.id, recipient)
+        plan = source.plan(state, caller.id, recipient)
         reply_to_send(edit state, tx, recipient, text, plan) catch StalePlan {} {
           tx.rollback()  // This lets the request write again.
           fail error.conflict(code: stale_plan)

@@ -9,13 +9,19 @@ import ./shortages { Shortages }
 import ./state { State }
 import ./trust { Search, Trust }
 
-// What a search found, or none if the message doesn't need a path. It's private, so that the
-// handler that carries it from the search to the change can't let it show.
+// What a search found, or none if there was no search. It's private, so that the handler that
+// carries it from the search to the change can't let it show.
 pub type Plan { search: Search? }
 
-pub fn Plan.without_search() -> Plan { Plan { search: none } }
+// For a message between friends, or in a conversation that has begun. It's stale if the message
+// needs a path after all, as when the friendship has just ended.
+pub fn Plan.no_path_needed() -> Plan { Plan { search: none } }
 
-// For a search that couldn't be made. It's never stale, and holds and counts nothing.
+// For a search that's too long to make now. It goes stale on purpose, so that the search is made
+// later, but a message that's refused anyway still gets its refusal at once.
+pub fn Plan.postponed() -> Plan { Plan { search: none } }
+
+// For a search that won't be made at all. It's never stale, and holds and counts nothing.
 pub fn Plan.given_up() -> Plan { Plan { search: :no_path([]) } }
 
 // Whether this is a stranger's first message, which its sender knows already.
@@ -28,7 +34,7 @@ pub fn needs_path(state: State, sender: Str, recipient: Str) -> Bool {
 // A search may cover much of the network, so it's made before the change that sends the message,
 // where other writers would have to wait for it.
 pub fn plan_for(state: State, sender: Str, recipient: Str) -> Plan {
-  if not needs_path(state, sender, recipient) { return Plan.without_search() }
+  if not needs_path(state, sender, recipient) { return Plan.no_path_needed() }
   Plan { search: state.trust.search(sender, recipient, member => state.friends.of(member)) }
 }
 
@@ -36,8 +42,8 @@ data TooLong {}
 
 // Returns the same plan, or none if the lists of friends that its search has to read have more than
 // `max_names` between them.
-pub fn quick_plan_for(state: State, sender: Str, recipient: Str, max_names: Size) -> Plan? {
-  if not needs_path(state, sender, recipient) { return Plan.without_search() }
+pub fn limited_plan_for(state: State, sender: Str, recipient: Str, max_names: Size) -> Plan? {
+  if not needs_path(state, sender, recipient) { return Plan.no_path_needed() }
 
   var names = 0
   search = state.trust.search(sender, recipient, member => {

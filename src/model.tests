@@ -163,9 +163,9 @@ fn World.change(
 
 fn World.write(edit self, from: Int, to: Int) {
   plan = messaging.plan_for(@state, "{from}", "{to}")
-  expect messaging.quick_plan_for(@state, "{from}", "{to}", 1_000) == plan
+  expect messaging.limited_plan_for(@state, "{from}", "{to}", 1_000) == plan
   for max_names in [0, 3, 10] {
-    expect (messaging.quick_plan_for(@state, "{from}", "{to}", max_names) else plan) == plan
+    expect (messaging.limited_plan_for(@state, "{from}", "{to}", max_names) else plan) == plan
   }
 
   before = copy @state

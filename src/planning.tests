@@ -57,7 +57,7 @@ fn State.befriend(edit self, one: Str, other: Str) {
   _ = @friends.ask(saved_state.fake_tx(other, Moment.epoch()), one)
 }
 
-test "a search is quick until it has read too many names, and a long one still finds its path" {
+test "a search is short until it has read too many names, and a long one still finds its path" {
   // Ann has the most friends that a member can, and her last friend is Bo's last too.
   bos_count = each(5_000, 4_999)
   var state = State {}
@@ -66,9 +66,9 @@ test "a search is quick until it has read too many names, and a long one still f
   for name in ["ann", "bo"] { state.befriend(name, "hub") }
 
   plan = messaging.plan_for(state, "ann", "bo")
-  expect messaging.quick_plan_for(state, "ann", "bo", 9_999)
+  expect messaging.limited_plan_for(state, "ann", "bo", 9_999)
     == if bos_count == 5_000 { none } else { plan }
-  expect messaging.quick_plan_for(state, "ann", "bo", quick_search_names) == plan
+  expect messaging.limited_plan_for(state, "ann", "bo", short_search_names) == plan
 
   _ = messaging.send(edit state, saved_state.fake_tx("ann", Moment.epoch()), "bo", "hello", plan)
   expect state.conversations.in_folder("bo", :inbox, "", 50).items.size == 1
@@ -182,7 +182,7 @@ test "a long search finds its path if it gets a turn, and otherwise leaves a req
   })
 }
 
-test "first messages whose searches are quick or long fill every path that they compete for"
+test "first messages whose searches are short or long fill every path that they compete for"
     with scenarios {
   set_time_limit(5m)
   fakes = each(1_000, 3_000)  // With 3,000, a search is long if it has to go round a full path.
