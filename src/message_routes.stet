@@ -16,6 +16,7 @@ import ./messaging { Plan, StalePlan }
 import ./paging { PageSize }
 import ./planning
 import ./state { State, database }
+import ./tentative
 
 pub fn add_routes(edit router: http.Router<Text>) {
   router.read("GET /conversations", list_folder)
@@ -200,21 +201,13 @@ fn deliver(
 
   planning.plan_and_save(caller.id, recipient, source => {
     tasks.limit_waits(saving_time, () => {
-      database.write(request, caller, (state, tx) => {
+      tentative.write(request, caller, (state, tx) => {
         plan = source.plan(state, caller.id, recipient)
-        reply_to_send(edit state, tx, recipient, text, plan) catch StalePlan {} {
-          tx.rollback()  // This lets the request write again.
-          fail error.conflict(code: stale_plan)
-        }
+        reply_to_send(edit state, tx, recipient, text, plan) catch StalePlan {} { return none }
       })
-    }) catch e {
-      if e.client_code() != stale_plan { fail e }
-      return none
-    }
+    })
   })
 }
-
-const stale_plan = "stale_plan"
 
 // The change has as long as any other route's, however long its search took.
 const saving_time = 30s
@@ -262,26 +255,16 @@ fn run_batches(caller: SignedIn<Text>, request: Request, batch: Size) -> Respons
 
   var earlier = 0
   loop {
-    return database.write(request, caller, (state, tx) => {
-      if state.conversations.count_requests(tx.user_id) > batch {
-        tx.rollback()  // This lets the request write again.
-        fail error.conflict(code: over_batch)
-      }
-
+    finished = tentative.write(request, caller, (state, tx) => {
+      if state.conversations.count_requests(tx.user_id) > batch { return none }
       last = state.conversations.clear_requests(tx, system.no_limit)
       http.json_of(200, Cleared { cleared: earlier + last })
-    }) catch e {
-      if e.client_code() != over_batch { fail e }
-      earlier += database.change(
-        caller,
-        (state, tx) => state.conversations.clear_requests(tx, batch),
-      )
-      continue
-    }
+    })
+
+    if finished is some(reply) { return reply }
+    earlier += database.change(caller, (state, tx) => state.conversations.clear_requests(tx, batch))
   }
 }
-
-const over_batch = "over_batch"
 
 fn report(caller: SignedIn<Text>, request: Request, name: Str) -> Response {
   set_reported(caller, request, name, true)
