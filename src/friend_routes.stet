@@ -8,7 +8,7 @@ import ./accounts { id_of, name_of, read_as }
 import ./blocking
 import ./blocks { Blocks }
 import ./friends { Relation }
-import ./paging { PageSize }
+import ./paging { PageQuery, PageSize }
 import ./state { database }
 
 pub fn add_routes(edit router: http.Router<Text>) {
@@ -20,7 +20,7 @@ pub fn add_routes(edit router: http.Router<Text>) {
   router.write("DELETE /blocks/:name", unblock)
 }
 
-data Wanted is http.Query {
+data FriendsQuery is http.Query {
   relation: Relation = :friend,
   from: Text = "",
   limit: PageSize = paging.usual_size,
@@ -34,9 +34,9 @@ fn names_in(page: Page<Text>) -> Names {
   Names { names: page.items.map(id => name_of(everyone, id)), next: page.next }
 }
 
-fn list(caller: SignedIn<Text>, request: Request, wanted: Wanted) -> Names {
+fn list(caller: SignedIn<Text>, request: Request, query: FriendsQuery) -> Names {
   page = read_as(rules.caller(caller), request, state => {
-    state.friends.page(caller.id, wanted.relation, state.blocks, wanted.from, wanted.limit)
+    state.friends.page(caller.id, query.relation, state.blocks, query.from, query.limit)
   })
 
   names_in(page)
@@ -57,16 +57,14 @@ fn end(caller: SignedIn<Text>, request: Request, name: Str) -> Response {
   })
 }
 
-data WantedBlocks is http.Query { from: Text = "", limit: PageSize = paging.usual_size }
-
-fn list_blocks(caller: SignedIn<Text>, request: Request, wanted: WantedBlocks) -> Names {
+fn list_blocks(caller: SignedIn<Text>, request: Request, query: PageQuery) -> Names {
   claim before Blocks.page(_, member, _, _) { member == caller.id }
 
   names_in(
     read_as(
       rules.caller(caller),
       request,
-      state => state.blocks.page(caller.id, wanted.from, wanted.limit),
+      state => state.blocks.page(caller.id, query.from, query.limit),
     )
   )
 }

@@ -13,7 +13,7 @@ import server/verbs { Verbs }
 import ./accounts { id_of, moderator_role, name_of, read_as }
 import ./conversations { Conversations, Folder, MessageText }
 import ./messaging { Plan, StalePlan }
-import ./paging { PageSize }
+import ./paging { PageQuery, PageSize }
 import ./planning
 import ./state { State, database }
 import ./tentative
@@ -37,7 +37,7 @@ pub fn add_routes(edit router: http.Router<Text>) {
   })
 }
 
-data WantedFolder is http.Query {
+data FolderQuery is http.Query {
   folder: Folder = :inbox,
   from: Text = "",
   limit: PageSize = paging.usual_size,
@@ -54,11 +54,11 @@ data ConversationView {
 data FolderView { conversations: List<ConversationView>, next: Text? }
 FolderView is Json { writes_null = true }
 
-fn list_folder(caller: SignedIn<Text>, request: Request, wanted: WantedFolder) -> FolderView {
+fn list_folder(caller: SignedIn<Text>, request: Request, query: FolderQuery) -> FolderView {
   claim before Conversations.in_folder(_, member, _, _, _) { member == caller.id }
 
   page = read_as(rules.caller(caller), request, state => {
-    state.conversations.in_folder(caller.id, wanted.folder, wanted.from, wanted.limit)
+    state.conversations.in_folder(caller.id, query.folder, query.from, query.limit)
   })
 
   everyone = database.members()
@@ -73,17 +73,21 @@ fn list_folder(caller: SignedIn<Text>, request: Request, wanted: WantedFolder) -
   FolderView { conversations: views, next: page.next }
 }
 
-data Wanted is http.Query { from: Text = "", limit: PageSize = paging.usual_size }
 data MessageView { number: Int, is_mine: Bool, text: Text, sent_at: Moment }
 data Messages { messages: List<MessageView>, next: Text? }
 Messages is Json { writes_null = true }
 
-fn list_messages(caller: SignedIn<Text>, request: Request, name: Str, wanted: Wanted) -> Messages {
+fn list_messages(
+  caller: SignedIn<Text>,
+  request: Request,
+  name: Str,
+  query: PageQuery,
+) -> Messages {
   claim before Conversations.messages_between(_, member, _, _, _) { member == caller.id }
 
   other = id_of(database.members(), name)
   page = read_as(rules.caller(caller), request, state => {
-    state.conversations.messages_between(caller.id, other, wanted.from, wanted.limit)
+    state.conversations.messages_between(caller.id, other, query.from, query.limit)
   })
 
   messages = page.items.map(((number, message)) => MessageView {

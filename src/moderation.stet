@@ -31,7 +31,11 @@ fn units_on(state: State, friendship: Pair) -> Units {
   Units { capacity: trust.capacity, reserved: carried.size, reported }
 }
 
-data Wanted is http.Query { member: Text?, from: Text = "", limit: PageSize = paging.usual_size }
+data ShortagesQuery is http.Query {
+  member: Text?,
+  from: Text = "",
+  limit: PageSize = paging.usual_size,
+}
 
 data ShortageView {
   between: List<Text>,
@@ -44,12 +48,12 @@ data ShortageView {
 data ShortageList { shortages: List<ShortageView>, next: Text? }
 ShortageList is Json { writes_null = true }
 
-fn list_shortages(caller: Staff<Text>, request: Request, wanted: Wanted) -> ShortageList {
-  member = wanted.member.map(name => id_of(database.members(), name))
+fn list_shortages(caller: Staff<Text>, request: Request, query: ShortagesQuery) -> ShortageList {
+  member = query.member.map(name => id_of(database.members(), name))
   (rows, next) = read_as(rules.staff(caller), request, state => {
     page = match member {
-      some(id) => state.shortages.worst_of(id, wanted.from, wanted.limit)
-      none => state.shortages.worst(wanted.from, wanted.limit)
+      some(id) => state.shortages.worst_of(id, query.from, query.limit)
+      none => state.shortages.worst(query.from, query.limit)
     }
 
     (page.items.map(((pair, shortage)) => (pair, shortage, units_on(state, pair))), page.next)
