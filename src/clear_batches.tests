@@ -5,7 +5,7 @@ import server/saved_state
 import server/saved_state_disk
 import server/scenarios { Reply, TestClient, power_loss, set_disk_fault, start }
 import server/verbs { Verbs }
-import ./message_routes
+import ./clearing
 import ./scenes { accept_from, folder, sign_up, write_to }
 import ./state { database }
 
@@ -16,7 +16,7 @@ fn main() {
 }
 
 fn clear_in_twos(caller: SignedIn<Text>, request: Request) -> Response {
-  message_routes.clear_in_batches(caller, request, 2)
+  clearing.clear_in_batches(caller, request, 2)
 }
 
 fn clear_once(member: TestClient, key: Str) -> Reply {

@@ -8,9 +8,9 @@ import server/jobs
 import server/rate
 import server/rules
 import server/saved_state { Tx }
-import server/slots
 import server/verbs { Verbs }
 import ./accounts { id_of, moderator_role, name_of, read_as }
+import ./clearing
 import ./conversations { Conversations, Folder, MessageText }
 import ./messaging { Plan, StalePlan }
 import ./paging { PageQuery, PageSize }
@@ -29,7 +29,7 @@ pub fn add_routes(edit router: http.Router<Text>) {
   // With a time limit of their own, these don't take up a quick request's slot while they wait.
   router.with(planning.limits, group => group.write("POST /conversations/:name/messages", send))
   router.with(http.Options { time_limit: 30s }, group => {
-    group.write("POST /requests/clear", clear_requests)
+    group.write("POST /requests/clear", clearing.clear_requests)
   })
 
   router.background(() => {
@@ -228,46 +228,6 @@ fn decline(caller: SignedIn<Text>, request: Request, name: Str) -> Response {
     messaging.decline(edit state, tx, id_of(tx.members, name))
     http.empty(204)
   })
-}
-
-data Cleared is Json { cleared: Int }
-
-// Other writers wait for each change, and one of this size takes about 50 ms.
-const clearing_batch = 5_000
-
-fn clear_requests(caller: SignedIn<Text>, request: Request) -> Response {
-  clear_in_batches(caller, request, clearing_batch)
-}
-
-// A member's clears run one at a time, or a retry could take some of its own clear's batches, and
-// neither would count them all.
-pub fn clear_in_batches(caller: SignedIn<Text>, request: Request, batch: Size) -> Response {
-  require batch > 0
-
-  slots.run_when_free(
-    "clear {caller.id}",
-    () => 1,
-    forever,
-    () => run_batches(caller, request, batch),
-  ) else fail error.unavailable()
-}
-
-// The last batch is the request's one write. That's tried before each of the others, so that a
-// repeat of a clear that was saved gets its first reply, and moves nothing.
-fn run_batches(caller: SignedIn<Text>, request: Request, batch: Size) -> Response {
-  require batch > 0
-
-  var earlier = 0
-  loop {
-    finished = tentative.write(request, caller, (state, tx) => {
-      if state.conversations.count_requests(tx.user_id) > batch { return none }
-      last = state.conversations.clear_requests(tx, system.no_limit)
-      http.json_of(200, Cleared { cleared: earlier + last })
-    })
-
-    if finished is some(reply) { return reply }
-    earlier += database.change(caller, (state, tx) => state.conversations.clear_requests(tx, batch))
-  }
 }
 
 fn report(caller: SignedIn<Text>, request: Request, name: Str) -> Response {
