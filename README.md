@@ -167,7 +167,7 @@ tested.
 ### That every message is charged to its sender
 A message is only saved once its sender's allowance has been charged for all of its bytes. That's
 done once, and is only given back if the request turns out to be a retry of one that was saved
-(src/message_routes.stet). Both that and the 600 an hour are charged under the sender's own id, to
+(src/sending.stet). Both that and the 600 an hour are charged under the sender's own id, to
 limits that keep a count for any number of members. Their sizes and refill are only tested.
 
 ### That nobody reads another's conversation
@@ -202,7 +202,7 @@ Those proofs stop in four places:
   their own friendships. That tells them whether an earlier message had a path, and which friend it
   went through. Moderators see counts.
 - **They don't cover running out of time or memory.** It's proved that once a message has been
-  charged, only the change that would save it can refuse it (src/message_routes.stet). That its
+  charged, only the change that would save it can refuse it (src/delivery.stet). That its
   search gives up in time for that change, and that a stale plan is always made again, is only
   tested.
 - **They don't cover what a route adds,** such as its rate limits and a clear's count. package.stet

@@ -17,11 +17,13 @@ import ./accounts
 import ./blocks { Blocks }
 import ./bounds
 import ./conversations { Conversations }
+import ./delivery
 import ./friend_routes
 import ./message_routes
 import ./messaging
 import ./moderation
 import ./privacy
+import ./sending
 import ./state { database }
 
 // Conversations are only read by the two handlers that are proved to read the caller's own.
@@ -32,8 +34,8 @@ claim never uses Conversations.messages_between except [message_routes.list_mess
 claim never uses Blocks.page except [friend_routes.list_blocks]
 
 // Every message goes through the handler that's proved to charge its sender's allowance.
-claim never uses Conversations.add_message except [message_routes.deliver]
-claim never uses message_routes.deliver except [message_routes.send]
+claim never uses Conversations.add_message except [delivery.deliver]
+claim never uses delivery.deliver except [sending.send]
 
 // A search of any length is only made while holding a slot, so that they can't take every core.
 claim before messaging.plan_for(_, _, _) inside slots.run_when_free { true }

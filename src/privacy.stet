@@ -11,8 +11,8 @@ import server/saved_state { Tx }
 import ./blocking
 import ./blocks
 import ./conversations { MessageText }
+import ./delivery
 import ./friends { Relation }
-import ./message_routes
 import ./messaging { Plan, StalePlan }
 import ./pair { Pair }
 import ./state { State }
@@ -62,7 +62,7 @@ fn outcome_of(edit state: State, tx: Tx, other: Str, write: Write, plan: Plan) -
 
   {
     match write {
-      :send(text) => return :sent(message_routes.reply_to_send(edit state, tx, other, text, plan))
+      :send(text) => return :sent(delivery.reply_to_send(edit state, tx, other, text, plan))
       :accept => messaging.accept(edit state, tx, other)
       :decline => messaging.decline(edit state, tx, other)
       :clear => state.conversations.clear(tx, Pair.of(tx.user_id, other))
