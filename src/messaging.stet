@@ -240,7 +240,7 @@ spec fn may_talk(state: State, sender: Str, recipient: Str) -> Bool {
 
 // `other` began their conversation, and `member` doesn't have it reported or them blocked.
 spec fn can_accept(state: State, member: Str, other: Str) -> Bool {
-  state.is_valid()
+  state.has_valid_units()
     and member != other
     and state.conversations.starter_of(Pair.of(member, other)) == other
     and not state.conversations.has_reported(member, other)
