@@ -274,25 +274,16 @@ pub fn Conversations.all_changed(self, before: Conversations, rule: fn(Pair) -> 
   @rows.all_changes(before.rows, (pair, _, _) => rule(pair))
 }
 
-// Whether `rule` is true of each pair whose conversation `member` has opened, declined or written
-// in, as the one who received its first message.
-pub fn Conversations.all_answered(
+// Whether `rule` is true of the pair and the starter of each conversation that has been opened,
+// declined or written in.
+pub fn Conversations.all_addressed(
   self,
   before: Conversations,
-  member: Str,
-  rule: fn(Pair) -> Bool,
+  rule: fn(Pair, Str) -> Bool,
 ) -> Bool {
   @rows.all_changes(before.rows, (pair, old_row, new_row) => {
     row = new_row else return true
-    row.starter == member or not is_addressed(old_row, row) or rule(pair)
-  })
-}
-
-// Whether `rule` is true of each pair whose conversation has been opened, declined or written in.
-pub fn Conversations.all_addressed(self, before: Conversations, rule: fn(Pair) -> Bool) -> Bool {
-  @rows.all_changes(before.rows, (pair, old_row, new_row) => {
-    row = new_row else return true
-    not is_addressed(old_row, row) or rule(pair)
+    not is_addressed(old_row, row) or rule(pair, row.starter)
   })
 }
 

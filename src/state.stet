@@ -107,7 +107,7 @@ fn block_rules(before: State, after: State, edit tx: Tx) {
     and friends.all_changed(before.friends, (one, other) => after.is_apart(one, other))
   tx.guard_rule("nobody befriends or asks a member whom they block", is_apart)
 
-  is_silent = conversations.all_addressed(before.conversations, pair => {
+  is_silent = conversations.all_addressed(before.conversations, (pair, _) => {
     not pair.has(tx.user_id) or not blocks.has(tx.user_id, pair.other(tx.user_id))
   })
 
@@ -185,8 +185,8 @@ fn unit_rules(before: State, after: State, edit tx: Tx) {
   )
   proved require kept_freed_rightly
 
-  answers_free = conversations.all_answered(before.conversations, tx.user_id, pair => {
-    not trust.is_reserved_for(pair)
+  answers_free = conversations.all_addressed(before.conversations, (pair, starter) => {
+    starter == tx.user_id or not trust.is_reserved_for(pair)
   })
 
   tx.guard_rule("accepting, answering or declining a message frees its units", answers_free)
