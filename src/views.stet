@@ -51,24 +51,6 @@ pub fn folder_has_just_own(
   proof_only(has_just_own and is_latest_first and shows_only_those)
 }
 
-// A member's folder and summary are the same whatever the other has reported or blocked. For a
-// first message's sender, they're also the same whether or not it was admitted or cleared.
-pub proof fn view_hides_reports_and_admission(
-  one: Conversation,
-  twin: Conversation,
-  member: Str,
-  other: Str,
-) {
-  require twin
-    == Conversation { ..one, stage: twin.stage, reporters: twin.reporters, blockers: twin.blockers }
-  require twin.reporters.has(member) == one.reporters.has(member)
-  require twin.blockers.has(member) == one.blockers.has(member)
-  require twin.stage == one.stage
-    or (member == one.starter and one.is_unanswered() and twin.is_unanswered())
-  claim one.folder_for(member) == twin.folder_for(member)
-  claim one.summary(other) == twin.summary(other)
-}
-
 // Two sets of conversations differ only in what's kept from `member`: other people's conversations,
 // reports and blocks against them, and whether their own first messages were admitted or cleared.
 pub spec fn Conversations.looks_same(self, twin: Conversations, member: Str) -> Bool {
@@ -127,7 +109,9 @@ spec fn rows_look_same(row: Conversation?, twin_row: Conversation?, member: Str)
 
 spec fn Conversation.is_unanswered(self) -> Bool { @stage is :admitted | :requested | :cleared }
 
-// Where only secrets differ, a folder has the same conversations, with the same summaries.
+// Where only secrets differ, a folder has the same conversations, with the same summaries. So no
+// row shows a report or a block by the other member, or its sender whether it was admitted or
+// cleared.
 pub fn folder_tells_nothing(
   one: Conversations,
   twin: Conversations,
