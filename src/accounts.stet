@@ -4,6 +4,7 @@ import json { Json }
 import settings
 import unicode
 import server/account
+import server/auth
 import server/http { Anyone, NoLimit, Request, Response, SignedIn }
 import server/marks
 import server/members
@@ -25,6 +26,11 @@ pub fn add_routes(edit router: http.Router<Text>) {
     group.write("POST /login", log_in)
     group.write("POST /password", replace_password)
   })
+}
+
+// Finds whose token a request has.
+pub fn sign_in(request: http.SignInRequest) -> auth.SignIn<Text> {
+  members.identify_caller(request, database.members())
 }
 
 // Routes name a member, and the stored data has their id. Fails with 404 if nobody has the name.

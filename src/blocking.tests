@@ -2,11 +2,7 @@ import tasks
 import server/scenarios { TestClient, day, kill, move_clock, start, wait }
 import ./scenes {
   Circle, accept_from, block, circle, counts_for_ann_and_bo, decline, field_in, folders_with,
-  gets_through, is_conflict, log_in, report, sign_up, unblock, with_server, write_to,
-}
-
-fn names(client: TestClient, relation: Str) -> Text {
-  client.get("/friends?relation={relation}").json_at("names")
+  friend_list, gets_through, is_conflict, log_in, report, sign_up, unblock, with_server, write_to,
 }
 
 fn blocked_by(client: TestClient) -> Text { client.get("/blocks").json_at("names") }
@@ -17,7 +13,7 @@ test "a block ends a friendship for good, and hides what they send until it's li
     Circle { ann, bo, .. } = circle()
     expect write_to(bo, "ann").status() == 201
     for _ in 0..2 { expect block(ann, "bo").status() == 204 }
-    expect names(ann, "friend") == "[]" and not names(bo, "friend").contains("ann")
+    expect friend_list(ann, "friend") == "[]" and not friend_list(bo, "friend").contains("ann")
 
     sent = write_to(bo, "ann")
     expect sent.status() == 201 and sent.int_at("number") == 2
@@ -26,7 +22,7 @@ test "a block ends a friendship for good, and hides what they send until it's li
 
     asked = bo.put("/friends/ann", "")
     expect asked.status() == 200 and asked.text_at("relation") == "outgoing"
-    expect names(ann, "incoming") == "[]"
+    expect friend_list(ann, "incoming") == "[]"
     expect is_conflict(ann.put("/friends/bo", ""), "blocked_by_you")
     expect blocked_by(ann) == `["bo"]` and blocked_by(bo) == "[]"
 
@@ -35,7 +31,7 @@ test "a block ends a friendship for good, and hides what they send until it's li
     expect blocked_by(ann) == `["bo"]` and folders_with(ann, "bo") == ["blocked"]
     for _ in 0..2 { expect unblock(ann, "bo").status() == 204 }
     expect blocked_by(ann) == "[]" and folders_with(ann, "bo") == ["inbox"]
-    expect names(ann, "incoming") == `["bo"]` and names(ann, "friend") == "[]"
+    expect friend_list(ann, "incoming") == `["bo"]` and friend_list(ann, "friend") == "[]"
     expect ann.put("/friends/bo", "").text_at("relation") == "friend"
   })
 }
@@ -46,19 +42,19 @@ test "a block withdraws my request, and leaves theirs looking the same to them" 
     _ = ann.put("/friends/cy", "")
     _ = di.put("/friends/ann", "")
     for name in ["cy", "di"] { expect block(ann, name).status() == 204 }
-    expect names(cy, "incoming") == "[]" and names(ann, "outgoing") == "[]"
+    expect friend_list(cy, "incoming") == "[]" and friend_list(ann, "outgoing") == "[]"
     expect cy.put("/friends/ann", "").text_at("relation") == "outgoing"
-    expect names(di, "outgoing") == `["ann"]` and names(ann, "incoming") == "[]"
+    expect friend_list(di, "outgoing") == `["ann"]` and friend_list(ann, "incoming") == "[]"
 
     expect block(ann, "ann").status() == 400 and unblock(ann, "ann").status() == 400
     expect block(ann, "nobody").status() == 404 and unblock(ann, "nobody").status() == 404
     for name in ["ed", "bo"] { expect unblock(ann, name).status() == 204 }
-    expect names(ann, "friend") == `["bo"]`
+    expect friend_list(ann, "friend") == `["bo"]`
 
     // A hidden request can still be withdrawn or turned down.
     expect cy.delete("/friends/ann").status() == 204 and ann.delete("/friends/di").status() == 204
     for name in ["cy", "di"] { _ = unblock(ann, name) }
-    expect names(ann, "incoming") == "[]" and names(di, "outgoing") == "[]"
+    expect friend_list(ann, "incoming") == "[]" and friend_list(di, "outgoing") == "[]"
   })
 }
 
@@ -74,7 +70,7 @@ test "if two members block each other, each block stands alone" with scenarios {
     expect folders_with(ann, "bo") == ["sent"] and folders_with(bo, "ann") == ["blocked"]
     expect blocked_by(ann) == "[]" and blocked_by(bo) == `["ann"]`
     expect ann.put("/friends/bo", "").text_at("relation") == "outgoing"
-    expect names(bo, "incoming") == "[]"
+    expect friend_list(bo, "incoming") == "[]"
     expect is_conflict(bo.put("/friends/ann", ""), "blocked_by_you")
   })
 }
@@ -101,8 +97,8 @@ test "a block leaves no friendship, even if a request is taken up at the same ti
     (blocked, asked) =
       simulate(only: [], () => tasks.all(() => block(ann, "bo"), () => bo.put("/friends/ann", "")))
     expect blocked.status() == 204 and asked.status() == 200
-    expect names(ann, "friend") == "[]" and names(bo, "friend") == "[]"
-    expect names(ann, "incoming") == "[]" and names(bo, "incoming") == "[]"
+    expect friend_list(ann, "friend") == "[]" and friend_list(bo, "friend") == "[]"
+    expect friend_list(ann, "incoming") == "[]" and friend_list(bo, "incoming") == "[]"
   })
 }
 

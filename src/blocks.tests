@@ -1,4 +1,4 @@
-fn by(member: Str) -> Tx { saved_state.fake_tx(member, Moment.epoch()) }
+import ./changes { by }
 
 test "a member blocks at most 5,000 others, and can still repeat a block or be blocked" {
   var blocks = Blocks()

@@ -1,9 +1,7 @@
 // These break each rule on purpose, since the routes never do.
+import ./changes { by, now }
 
-const now = Moment.epoch()
 const ann_and_bo = Pair.of("ann", "bo")
-
-fn by(member: Str) -> Tx { saved_state.fake_tx(member, now) }
 
 // Ann has written to Bo, who is a stranger and hasn't answered.
 fn unanswered() -> Conversations {

@@ -1,10 +1,6 @@
 import tasks
-import server/scenarios { TestClient }
-import ./scenes { befriend, sign_up, with_server }
-
-fn names(client: TestClient, relation: Str) -> Text {
-  client.get("/friends?relation={relation}").json_at("names")
-}
+import server/scenarios
+import ./scenes { befriend, friend_list, sign_up, with_server }
 
 test "a member can ask anyone else to be their friend" with scenarios {
   with_server(() => {
@@ -22,16 +18,16 @@ test "a friendship begins when both have asked, and either can end it" with scen
       expect ann.put("/friends/bo", "").text_at("relation") == "outgoing"
     }
 
-    expect names(ann, "outgoing") == `["bo"]` and names(bo, "incoming") == `["ann"]`
-    expect names(ann, "friend") == "[]"
+    expect friend_list(ann, "outgoing") == `["bo"]` and friend_list(bo, "incoming") == `["ann"]`
+    expect friend_list(ann, "friend") == "[]"
 
     expect bo.put("/friends/Ann", "").text_at("relation") == "friend"
-    expect names(ann, "friend") == `["bo"]` and names(bo, "friend") == `["ann"]`
-    expect names(ann, "outgoing") == "[]" and names(bo, "incoming") == "[]"
+    expect friend_list(ann, "friend") == `["bo"]` and friend_list(bo, "friend") == `["ann"]`
+    expect friend_list(ann, "outgoing") == "[]" and friend_list(bo, "incoming") == "[]"
 
     expect ann.delete("/friends/bo").status() == 204
     expect ann.delete("/friends/bo").status() == 404
-    expect names(ann, "friend") == "[]" and names(bo, "friend") == "[]"
+    expect friend_list(ann, "friend") == "[]" and friend_list(bo, "friend") == "[]"
     expect bo.put("/friends/ann", "").text_at("relation") == "outgoing"
   })
 }
@@ -52,7 +48,7 @@ test "two who ask at the same time become friends" with scenarios {
       only: [],
       () => tasks.all(() => ann.put("/friends/bo", ""), () => bo.put("/friends/ann", "")),
     )
-    expect names(ann, "friend") == `["bo"]` and names(bo, "outgoing") == "[]"
+    expect friend_list(ann, "friend") == `["bo"]` and friend_list(bo, "outgoing") == "[]"
   })
 }
 

@@ -1,6 +1,4 @@
-const now = Moment.epoch()
-
-fn by(member: Str) -> Tx { saved_state.fake_tx(member, now) }
+import ./changes { by, now }
 
 // Whether the rule lets `member` make this edit, once Ann has asked Bo.
 fn is_allowed(member: Str, make_edit: fn(edit Friends)) -> Bool {

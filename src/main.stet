@@ -6,7 +6,6 @@
 import cores
 import settings
 import system
-import server/auth
 import server/config
 import server/http
 import server/members
@@ -40,16 +39,12 @@ claim never uses delivery.deliver except [sending.send]
 // A search of any length is only made while holding a slot, so that they can't take every core.
 claim before messaging.plan_for(_, _, _) inside slots.run_when_free { true }
 
-fn add_routes(edit router: http.Router<Text>) {
+pub fn add_routes(edit router: http.Router<Text>) {
   accounts.add_routes(edit router)
   friend_routes.add_routes(edit router)
   message_routes.add_routes(edit router)
   moderation.add_routes(edit router)
   router.health("/healthz", () => true)
-}
-
-fn sign_in(request: http.SignInRequest) -> auth.SignIn<Text> {
-  members.identify_caller(request, database.members())
 }
 
 // HOSTS lists the names that the server answers to, and DATA is the folder for its data.
@@ -77,7 +72,7 @@ fn main() {
         host,
         port,
         http_config,
-        sign_in,
+        accounts.sign_in,
         http.coded_errors,
         add_routes,
         store: database.upkeep(),

@@ -6,6 +6,7 @@ import server/saved_state_disk
 import server/scenarios { TestClient, send_sigterm, start }
 import server/verbs { Verbs }
 import ./accounts
+import ./changes { by }
 import ./scenes {
   accept_from, befriend, folder, folders_with, friends_of, gets_through, is_conflict, log_in,
   sign_up, write_to,
@@ -53,8 +54,8 @@ test "long searches take turns, and are turned away if 64 are queued or they wai
 }
 
 fn State.befriend(edit self, one: Str, other: Str) {
-  _ = @friends.ask(saved_state.fake_tx(one, Moment.epoch()), other)
-  _ = @friends.ask(saved_state.fake_tx(other, Moment.epoch()), one)
+  _ = @friends.ask(by(one), other)
+  _ = @friends.ask(by(other), one)
 }
 
 test "a search is short until it has read too many names, and a long one still finds its path" {
@@ -70,7 +71,7 @@ test "a search is short until it has read too many names, and a long one still f
     == if bos_count == 5_000 { none } else { plan }
   expect messaging.limited_plan_for(state, "ann", "bo", short_search_names) == plan
 
-  _ = messaging.send(edit state, saved_state.fake_tx("ann", Moment.epoch()), "bo", "hello", plan)
+  _ = messaging.send(edit state, by("ann"), "bo", "hello", plan)
   expect state.conversations.in_folder("bo", :inbox, "", 50).items.size == 1
 }
 

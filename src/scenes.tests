@@ -1,15 +1,10 @@
 // Steps for the tests that run the real server on a simulated network, disk and clock.
 import json
-import server/auth
 import server/http
 import server/marks
-import server/members
 import server/scenarios { Reply, TestClient, anonymous, as_user }
 import ./accounts
-import ./friend_routes
 import ./main
-import ./message_routes
-import ./moderation
 import ./state { database }
 
 pub fn with_server(scene: fn()) {
@@ -20,17 +15,10 @@ pub fn with_server(scene: fn()) {
 // For a test's own `main`, which has opened the store. It serves the real routes and the test's.
 pub fn serve_with(add_routes: scope readonly fn(edit http.Router<Text>) allowing marks.Routing) {
   config = http.Config { staff_role: accounts.moderator_role }
-  http.serve("127.0.0.1", 8090, config, sign_in, http.coded_errors, router => {
-    accounts.add_routes(edit router)
-    friend_routes.add_routes(edit router)
-    message_routes.add_routes(edit router)
-    moderation.add_routes(edit router)
+  http.serve("127.0.0.1", 8090, config, accounts.sign_in, http.coded_errors, router => {
+    main.add_routes(edit router)
     add_routes(edit router)
   }, store: database.upkeep())
-}
-
-fn sign_in(request: http.SignInRequest) -> auth.SignIn<Text> {
-  members.identify_caller(request, database.members())
 }
 
 pub fn sign_up(name: Str) -> TestClient {
@@ -50,6 +38,11 @@ pub fn change_password(client: TestClient, before: Str, after: Str) -> Reply {
 pub fn befriend(one: TestClient, other: TestClient) {
   expect one.put("/friends/{other.name}", "").status() == 200
   expect other.put("/friends/{one.name}", "").text_at("relation") == "friend"
+}
+
+// Returns the names, as JSON, on the first page of the client's friends or friend requests.
+pub fn friend_list(client: TestClient, relation: Str) -> Text {
+  client.get("/friends?relation={relation}").json_at("names")
 }
 
 pub fn write_to(sender: TestClient, name: Str, text: Str = "hello") -> Reply {

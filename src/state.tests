@@ -1,9 +1,6 @@
 // These break the rules that span the State's parts on purpose, since the routes never do.
+import ./changes { by }
 import ./conversations { Stage }
-
-const now = Moment.epoch()
-
-fn by(member: Str) -> Tx { saved_state.fake_tx(member, now) }
 
 // Whether the rules let `member` make this edit.
 fn is_allowed(before: State, member: Str, make_edit: fn(edit State, Tx)) -> Bool {

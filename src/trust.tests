@@ -1,9 +1,5 @@
 // These break each rule on purpose, since the routes never do.
-import server/saved_state { Tx }
-
-const now = Moment.epoch()
-
-fn by(member: Str) -> Tx { saved_state.fake_tx(member, now) }
+import ./changes { by, now }
 
 // Everyone's only friend is Hub.
 fn star() -> Friends {
