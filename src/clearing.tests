@@ -157,18 +157,6 @@ test "one call clears a crowd of 500, and needs a token" with scenarios {
     for name in names { _ = write_to(sign_up(name), "cy") }
     expect clear(anonymous()).status() == 401
     expect count_cleared(cy) == 500 and folder(cy, "requests").is_empty()
-
-    var listed = List<Text>(), cursor = ""
-    loop {
-      page = cy.get("/conversations?folder=declined&from={cursor}")
-      for at in 0..page.int_at("conversations.size") {
-        listed.push(page.text_at("conversations.{at}.name"))
-      }
-
-      if page.json_at("next") == "null" { break }
-      cursor = page.text_at("next")
-    }
-
-    expect listed.sorted() == names.sorted()
+    expect folder(cy, "declined").sorted() == names.sorted()
   })
 }

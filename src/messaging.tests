@@ -133,7 +133,8 @@ test "first messages that compete for paths fill them all, and hold up nobody el
 
     expect statuses.count(status => status == 201) == 125
     set_disk_fault(:ok)
-    expect messages.count(((sender, recipient)) => is_in_inbox(recipient, sender.name)) == 120
+    admitted = messages.count(((sender, recipient)) => folder(recipient, "inbox").has(sender.name))
+    expect admitted == 120
   })
 }
 
@@ -157,17 +158,9 @@ test "a short search keeps its place in a slow queue, and only a shutdown leaves
     if is_stopped { start([]) }
 
     far = log_in("far")
-    (inbox, requests) = (folder_size(far, "inbox"), folder_size(far, "requests"))
+    (inbox, requests) = (folder(far, "inbox").size, folder(far, "requests").size)
     expect inbox + requests == 125 and if is_stopped { inbox < 120 } else { inbox == 120 }
   })
-}
-
-fn folder_size(member: TestClient, name: Str) -> Int {
-  member.get("/conversations?folder={name}&limit=200").int_at("conversations.size")
-}
-
-fn is_in_inbox(member: TestClient, name: Str) -> Bool {
-  member.get("/conversations?limit=200").contains("\"{name}\"")
 }
 
 test "two strangers who write to each other at once have one open conversation" with scenarios {

@@ -4,8 +4,8 @@ import time
 import server/scenarios { Reply, TestClient, day, move_clock, wait }
 import server/two_worlds
 import ./scenes {
-  accept_from, befriend, block, change_password, clear, decline, folder, friends_of, line_of,
-  log_in, report, sign_up, unblock, used_up_town, with_server, write_to,
+  accept_from, befriend, block, change_password, clear, decline, folder, folder_names, friends_of,
+  line_of, log_in, names_on, pages, report, sign_up, unblock, used_up_town, with_server, write_to,
 }
 
 // Mal tests the friendship for room by writing to another account of their own.
@@ -137,14 +137,9 @@ test "a sender can't tell which path was used, or whether there was one" with sc
 // Reads all that Mal can of their conversations, one item to a page, so that the cursors and the
 // order are compared too.
 fn read_everything(mal: TestClient) {
-  for name in ["inbox", "requests", "sent", "spam", "declined", "blocked"] {
-    var cursor = ""
-    loop {
-      page = mal.get("/conversations?folder={name}&limit=1&from={cursor}")
-      if page.int_at("conversations.size") == 0 { break }
-      _ = mal.get("/conversations/{page.text_at("conversations.0.name")}/messages")
-      if page.json_at("next") == "null" { break }
-      cursor = page.text_at("next")
+  for name in folder_names {
+    for page in pages(mal, "/conversations?folder={name}&limit=1") {
+      for other in names_on(page) { _ = mal.get("/conversations/{other}/messages") }
     }
   }
 }

@@ -67,26 +67,41 @@ pub fn block(blocker: TestClient, name: Str) -> Reply { blocker.put("/blocks/{na
 
 pub fn unblock(blocker: TestClient, name: Str) -> Reply { blocker.delete("/blocks/{name}") }
 
+// Returns every page of a list. `path` has to have a query already.
+pub fn pages(client: TestClient, path: Str) -> List<Reply> {
+  var replies = List<Reply>(), cursor = ""
+  loop {
+    page = client.get("{path}&from={cursor}")
+    replies.push(page)
+    if page.json_at("next") == "null" { return replies }
+    cursor = page.text_at("next")
+  }
+}
+
 // Returns whom the conversations on one page of a folder are with.
 pub fn names_on(page: Reply) -> List<Text> {
   List.filled_by(page.int_at("conversations.size"), at => page.text_at("conversations.{at}.name"))
 }
 
-// Returns whom the conversations in one of the client's folders are with.
+// Returns whom the conversations in one of the client's folders are with, from all of its pages.
 pub fn folder(client: TestClient, name: Str) -> List<Text> {
-  names_on(client.get("/conversations?folder={name}"))
+  pages(client, "/conversations?folder={name}").flat_map(page => names_on(page))
 }
+
+pub const folder_names: List<Text> = ["inbox", "requests", "sent", "spam", "declined", "blocked"]
 
 // Returns the names of the client's folders that list their conversation with `name`.
 pub fn folders_with(client: TestClient, name: Str) -> List<Text> {
-  all: List<Text> = ["inbox", "requests", "sent", "spam", "declined", "blocked"]
-  all.filter(wanted => folder(client, wanted).has(name))
+  folder_names.filter(wanted => folder(client, wanted).has(name))
 }
 
 // Returns a field, as JSON, of the row for `name` in one of the client's folders.
 pub fn field_in(client: TestClient, wanted: Str, name: Str, field: Str) -> Text {
-  at = folder(client, wanted).find(name) else panic("{name} isn't in {wanted}")
-  client.get("/conversations?folder={wanted}").json_at("conversations.{at}.{field}")
+  for page in pages(client, "/conversations?folder={wanted}") {
+    if names_on(page).find(name) is some(at) { return page.json_at("conversations.{at}.{field}") }
+  }
+
+  panic("{name} isn't in {wanted}")
 }
 
 pub fn is_conflict(reply: Reply, code: Str) -> Bool {
