@@ -5,12 +5,22 @@ import ./scenes {
   is_conflict, log_in, report, sign_up, unblock, with_server, write_to,
 }
 
+data Neighborhood {
+  ann: TestClient,
+  bo: TestClient,
+  cy: TestClient,
+  di: TestClient,
+  ed: TestClient,
+  flo: TestClient,
+  gus: TestClient,
+}
+
 // Bo is friends with Ann and Cy, and the others have no friends.
-fn neighborhood() -> Circle {
+fn neighborhood() -> Neighborhood {
   bo = sign_up("bo")
   [ann, cy] = friends_of(bo, ["ann", "cy"]) else panic("there are two")
   [di, ed, flo, gus] = ["di", "ed", "flo", "gus"].map(name => sign_up(name)) else panic("four")
-  Circle { ann, bo, cy, di, ed, flo, gus }
+  Neighborhood { ann, bo, cy, di, ed, flo, gus }
 }
 
 fn count_cleared(member: TestClient) -> Int {
@@ -21,7 +31,7 @@ fn count_cleared(member: TestClient) -> Int {
 
 test "clearing moves each request to `declined`, with its count and time" with scenarios {
   with_server(() => {
-    Circle { cy, di, ed, flo, .. } = neighborhood()
+    Neighborhood { cy, di, ed, flo, .. } = neighborhood()
     for sender in [di, ed, flo] {
       _ = write_to(sender, "cy", "from {sender.name}")
       wait(1s)
@@ -38,7 +48,7 @@ test "clearing moves each request to `declined`, with its count and time" with s
 
 test "clearing leaves other folders, other members and friend requests alone" with scenarios {
   with_server(() => {
-    Circle { bo, cy, di, ed, flo, gus, .. } = neighborhood()
+    Neighborhood { bo, cy, di, ed, flo, gus, .. } = neighborhood()
     for (sender, name) in [(bo, "cy"), (di, "cy"), (cy, "gus"), (ed, "bo")] {
       _ = write_to(sender, name)
     }
@@ -65,7 +75,7 @@ test "clearing frees no units, and leaves the moderators' counts alone" with sce
 
 test "a later request stays, even after a restart or a retry of the clear" with scenarios {
   with_server(() => {
-    Circle { cy, di, ed, .. } = neighborhood()
+    Neighborhood { cy, di, ed, .. } = neighborhood()
     retrying = cy.with_header("idempotency-key", "sweep")
     _ = write_to(di, "cy")
     expect count_cleared(retrying) == 1
@@ -94,7 +104,7 @@ test "two members can clear under the same idempotency key" with scenarios {
 test "a cleared message can still be accepted, answered, reported, blocked or declined"
     with scenarios {
   with_server(() => {
-    Circle { cy, di, ed, flo, .. } = neighborhood()
+    Neighborhood { cy, di, ed, flo, .. } = neighborhood()
     for sender in [di, ed, flo] { _ = write_to(sender, "cy") }
     expect count_cleared(cy) == 3
 
@@ -121,7 +131,7 @@ test "a cleared message can still be accepted, answered, reported, blocked or de
 
 test "clearing passes over a request that's reported or blocked" with scenarios {
   with_server(() => {
-    Circle { cy, di, ed, .. } = neighborhood()
+    Neighborhood { cy, di, ed, .. } = neighborhood()
     for sender in [di, ed] { _ = write_to(sender, "cy") }
     _ = report(cy, "di")
     _ = block(cy, "ed")
@@ -136,7 +146,7 @@ test "clearing passes over a request that's reported or blocked" with scenarios 
 test "a message whose 90 days have ended is cleared too, and time never brings it back"
     with scenarios {
   with_server(() => {
-    Circle { ann, cy, .. } = neighborhood()
+    Neighborhood { ann, cy, .. } = neighborhood()
     expect scenes.gets_through(ann, cy)
     move_clock(day * 91)
     wait(5s)

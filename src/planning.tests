@@ -3,13 +3,13 @@ import server/members
 import server/rules
 import server/saved_state { Operator }
 import server/saved_state_disk
-import server/scenarios { TestClient, send_sigterm, start }
+import server/scenarios { TestClient, send_sigterm, set_disk_fault, start }
 import server/verbs { Verbs }
 import ./accounts
 import ./changes { by }
 import ./scenes {
   accept_from, befriend, folder, folders_with, friends_of, gets_through, is_conflict, log_in,
-  sign_up, write_to,
+  sign_up, with_server, write_to,
 }
 import ./state { State }
 
@@ -73,6 +73,90 @@ test "a search is short until it has read too many names, and a long one still f
 
   _ = messaging.send(edit state, by("ann"), "bo", "hello", plan)
   expect state.conversations.in_folder("bo", :inbox, "", 50).items.size == 1
+}
+
+// ## Plans that go stale
+
+test "a message is still sent if the friendship that it planned on ends meanwhile" with scenarios {
+  is_direct = each(true, false)
+  with_server(() => {
+    ann = sign_up("ann")
+    friend = friends_of(ann, ["friend"])[0]
+    sender = if is_direct { friend } else { friends_of(friend, ["stranger"])[0] }
+    (_, sent) = simulate(only: [], () => {
+      tasks.all(() => ann.delete("/friends/friend"), () => write_to(sender, "ann"))
+    })
+
+    expect sent.status() == 201 and sent.int_at("number") == 1
+    expect folder(ann, "inbox") + folder(ann, "requests") == [sender.name]
+  })
+}
+
+// Returns who writes to whom. Each message has to cross one of the 40 ways between two members.
+fn competing_messages(shape: Str, count: Size) -> List<(TestClient, TestClient)> {
+  (near, far) = (sign_up("near"), sign_up("far"))
+  for at in 0..40 {
+    way = friends_of(near, ["way{at}"])[0]
+    befriend(
+      if shape == "uneven" and at % 2 == 1 { friends_of(way, ["on{at}"])[0] } else { way },
+      far,
+    )
+  }
+
+  List.filled_by(count, at => {
+    sender = if shape == "one sender" { near } else { friends_of(near, ["from{at}"])[0] }
+    (sender, if shape == "one recipient" { far } else { friends_of(far, ["to{at}"])[0] })
+  })
+}
+
+// Work takes no time in a scene, so a slow disk puts a price on each try.
+test "first messages that compete for paths fill them all, and hold up nobody else" with scenarios {
+  set_time_limit(5m)
+  shape = each("one recipient", "one sender", "many of each", "uneven")
+  with_server(() => {
+    befriend(sign_up("ann"), sign_up("bo"))
+    ann = log_in("ann")
+    messages = competing_messages(shape, 125)
+
+    set_disk_fault(:slow(1s))
+    (statuses, _) = tasks.all(
+      () => tasks.map(messages, ((sender, recipient)) => write_to(sender, recipient.name).status()),
+      () => for _ in 0..10 {
+        began = Clock.monotonic()
+        expect write_to(ann, "bo").status() == 201 and Clock.monotonic() - began < 3s
+      },
+    )
+
+    expect statuses.count(status => status == 201) == 125
+    set_disk_fault(:ok)
+    admitted = messages.count(((sender, recipient)) => folder(recipient, "inbox").has(sender.name))
+    expect admitted == 120
+  })
+}
+
+test "a short search keeps its place in a slow queue, and only a shutdown leaves it a request"
+    with scenarios {
+  set_time_limit(5m)
+  is_stopped = each(false, true)
+  with_server(() => {
+    messages = competing_messages("one recipient", 125)
+    set_disk_fault(:slow(if is_stopped { 1s } else { 3s }))
+    (statuses, _) = tasks.all(
+      () => tasks.map(messages, ((sender, _)) => write_to(sender, "far").status()),
+      () => if is_stopped {
+        _ = tasks.sleep(200ms)
+        send_sigterm()
+      },
+    )
+
+    expect statuses.all(status => status == 201)
+    set_disk_fault(:ok)
+    if is_stopped { start([]) }
+
+    far = log_in("far")
+    (inbox, requests) = (folder(far, "inbox").size, folder(far, "requests").size)
+    expect inbox + requests == 125 and if is_stopped { inbox < 120 } else { inbox == 120 }
+  })
 }
 
 // ## Floods
