@@ -1,10 +1,7 @@
 // Checks that a crowd's long searches don't hold up other members. It needs the machine to itself,
 // so it isn't in test/. README.md says how to run it.
-import exec
-import settings
 import tasks
-import web
-import /test/client { Member, expect_prompt, join, make_group, start }
+import /test/client { Member, Server, expect_prompt }
 
 const group_size = 280
 
@@ -22,16 +19,15 @@ fn flood(senders: [Member], recipients: [Member]) {
 }
 
 fn main() {
-  url = settings.url("URL") else panic("URL isn't set")
-  var api = web.Client { site: web.site(url) }, server = start()
-  (ann, bo, _) = (join(api, "ann"), join(api, "bo"), join(api, "loner"))
-  strangers = List.filled_by(10, at => join(api, "stranger{at}"))
+  server = Server.start()
+  (ann, bo, _) = (server.join("ann"), server.join("bo"), server.join("loner"))
+  strangers = List.filled_by(10, at => server.join("stranger{at}"))
   ann.befriend(bo)
   for stranger in strangers { stranger.befriend(bo) }
 
   // No path leads from one group to the other, and a search has to read a whole one to find that
   // out.
-  (left, right) = (make_group(api, "left", group_size), make_group(api, "right", group_size))
+  (left, right) = (server.join_group("left", group_size), server.join_group("right", group_size))
   tasks.cancel_when(
     () => for stranger in strangers {
       _ = tasks.sleep(500ms)
@@ -47,5 +43,5 @@ fn main() {
     },
   )
 
-  _ = exec.stop(server, :kill, 0s)
+  server.kill()
 }

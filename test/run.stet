@@ -1,23 +1,16 @@
-// A check of the built server, on real sockets and files, with the largest messages and pages. It's
-// run in an empty folder, with the program's path in PROGRAM, a free port in PORT, and its address
-// in URL.
-import exec
-import settings
+// A check of the built server, on real sockets and files, with the largest messages and pages.
 import tasks
-import unix
-import web
-import ./client { expect_count, join, start }
+import ./client { Server, expect_count }
 
 const largest_page = 200
 
 fn main() {
-  url = settings.url("URL") else panic("URL isn't set")
-  var api = web.Client { site: web.site(url) }, server = start()
-  (ann, mal) = (join(api, "ann"), join(api, "mal"))
+  var server = Server.start()
+  (ann, mal) = (server.join("ann"), server.join("mal"))
   ann.befriend(mal)
 
   // A crowd behind one friendship writes to Ann all at once, and Mal fills a page too.
-  fakes = List.filled_by(largest_page + 3, at => join(api, "fake{at}"))
+  fakes = List.filled_by(largest_page + 3, at => server.join("fake{at}"))
   for fake in fakes { mal.befriend(fake) }
   longest = "😀".repeat(4_000)
   _ = tasks.map_index(fakes.size, at => fakes[at].write_to("ann", longest))
@@ -25,8 +18,7 @@ fn main() {
   // Each restart gives Mal a new allowance, and the last shows that it's all really on the disk.
   for _ in 0..4 {
     for _ in 0..largest_page / 4 { mal.write_to("ann", longest) }
-    _ = exec.stop(server, :kill, 0s)
-    server = start()
+    server.kill_and_restart()
   }
 
   expect_count(ann, "/conversations?folder=inbox", "conversations", 4)  // Mal and three fakes
@@ -38,16 +30,11 @@ fn main() {
   for fake in fakes { ann.act("POST", "/conversations/{fake.name}/decline") }
   expect_count(ann, "/conversations?folder=declined&limit=200", "conversations", fakes.size)
   for fake in fakes { ann.act("PUT", "/blocks/{fake.name}") }
-  _ = exec.stop(server, :kill, 0s)
-  server = start()
+  server.kill_and_restart()
 
   expect_count(ann, "/blocks?limit=200", "names", fakes.size)
   expect_count(ann, "/conversations?folder=blocked&limit=200", "conversations", fakes.size)
   expect_count(ann, "/conversations?folder=declined", "conversations", 0)
 
-  // On Windows, :term is a kill.
-  stopped = exec.stop(server, :term, 10s)
-  if stopped is not :exited(0) and Process.system() is not :windows {
-    panic("the server didn't stop cleanly")
-  }
+  server.expect_clean_stop()
 }
