@@ -41,35 +41,30 @@
     saw it would learn their folder, and with a second account, of a report or a block.
 
 ## Other rules
-- Friends write to each other without using trust, and an open conversation stays open if the
-  friendship ends.
+- Two who were friends can still write in their open conversation once the friendship ends.
 - The shortest path that has room is used.
 - An ignored message keeps its units for 90 days from sending, exactly as long as a reported one,
   and a late report doesn't start them again. If silence freed them sooner, a sender could write to
   a second account of their own, see that the units were still tied up, and so learn of the report.
 - A first message that's still unanswered after 90 days moves from the inbox to requests, where it
   can still be accepted.
-- A stranger's first message takes a quarter of a second to send, so that its search can't be timed.
-  That fixed wait is enough. To hide every search, a job would have to place each message after the
-  reply, and a flood could then delay everyone's first messages.
+- A fixed wait is enough to hide a search's time. To hide it all, a job would have to place each
+  message after the reply, and a flood could then delay everyone's first messages.
 - `sent_at` is when the message was saved, even if its search queued. An earlier one would give a
   message a time from before it was in anyone's folder.
-- A sender with several accounts may work out part of a path. That can't be hidden while recipients
-  see their folders and units are counted exactly.
+- What a second account shows of a path is accepted. It can't be hidden while recipients see their
+  folders and units are counted exactly.
 - Neither an account nor a message can be deleted. Whoever adds that has to leave a deleted sender's
   reservations in place, or fake accounts could be recycled.
-- At a shutdown, a search of any length that has no turn 3 seconds after its message came is given
-  up, so that the message still gets 201. It waits in requests.
 - A sender finds their first message in `sent` until it's open. A second one gets 409 `declined` if
   it was declined, and otherwise 409 `not_accepted`, even if it was cleared.
 - If a waiting sender and their recipient become friends, the sender can write again. The first
   message's units stay reserved until the recipient accepts or answers, or the 90 days end. Becoming
   friends doesn't open a conversation by itself, so until someone writes, it can still be declined.
-- A report moves the conversation to the reporter's `spam`, where later messages still arrive. They
-  get 409 `reported_by_you` if they accept, decline or write before withdrawing it.
+- Later messages still arrive in a conversation that I've reported. I get 409 `reported_by_you` if I
+  accept, decline or write before withdrawing the report.
 - A conversation is in the first of these that applies: `blocked`, `spam`, `declined`, and then
   wherever it would otherwise be.
-- I can still decline a message that I've cleared, and its sender then sees that as usual.
 - A clear passes over what's in my `spam` or `blocked`, so that can still return to my requests.
 - A clear moves 5,000 requests at a time, until the folder is empty. So a larger one also takes what
   arrives while it runs. If it's cut short, what it had moved stays moved, and the next call doesn't
@@ -88,22 +83,17 @@
 - When no path has room, each full friendship on the shortest path is counted as having held the
   message back. Moderators see that count, and how many of its units are reserved and reported. A
   friendship drops off their list after 30 days of holding nothing back.
-- Moderators can't send messages, since those counts would show them their own paths and reports.
-  They shouldn't have a second account either, which the server can't check.
-- A member can have 5,000 friends, 5,000 blocks and 1,000 unanswered friend requests of their own,
-  and can send 600 messages an hour. Repeating a block is harmless even at the limit.
-- A member's allowance is 1,000,000 bytes of text, and comes back evenly over 24 hours. A message
-  that doesn't fit gets 429 `too_many`, changes nothing, and uses none of it, though it's one
-  of the hour's 600. A send that fits and is then refused, as with 409 or 503, does use it. A retry
-  of a saved message under its idempotency key needs none, and gets its first reply.
-- Moderators can list just the rows that have one member at an end. An unknown name gets 404, and a
-  blank `member=` gives the whole list.
-- Wrong old passwords are slowed after five, as at login. After ten, the account gets one try every
-  30 seconds, and 429 otherwise.
-- A retry of a password change that was saved gets 401, since its token has ended. The new password
-  logs in.
-- `POST /logout-all` ignores an idempotency key, so a used key can't make it skip its work. A retry
-  of one that was saved gets 401, since its token has ended.
+- Looking up an unknown member on that list gets 404, and a blank `member=` gives the whole list.
+- A moderator can receive and accept a message, but gets 403 `moderator` for sending or answering
+  one, since the counts would show them their own paths and reports. They shouldn't have a second
+  account either, which the server can't check.
+- Repeating a block is harmless, even at the limit.
+- A message that doesn't fit the allowance changes nothing, and uses none of it, though it's one of
+  the hour's 600. A send that fits and is then refused, as with 409 or 503, does use it. A retry of
+  a saved message under its idempotency key needs none, and gets its first reply.
+- A retry of a saved change of password or `POST /logout-all` gets 401, since its token has ended.
+  The new password logs in.
+- `POST /logout-all` ignores an idempotency key, so a used key can't make it skip its work.
 - The server doesn't start if `REMOVE_MODERATOR` is an ordinary member's name, or nobody's. That
   start adds no moderator, so a name that `MODERATOR_NAME` would only now add is still nobody's.
 - Names are public, and can't contain @.
